@@ -1,0 +1,12 @@
+// The reasons that an event can't have happened at its point in a game.
+pub table Impossible  | message: Str {
+  empty_base          | "a runner moves from a base that's empty"
+  moved_twice         | "a runner has two moves"
+  batter_cannot_run   | "the batter can't run on this play"
+  short_move          | "a runner ends up behind the base that he held or was given"
+  dead_ball           | "runners can't move while the ball is dead, unless they're forced"
+  runners_collide     | "a runner shares a base with the one ahead of him, or passes him"
+  too_many_outs       | "the half-inning would have more than three outs"
+  not_a_sacrifice     | "a sacrifice needs fewer than two outs, and a runner who advances on a bunt or scores on a fly"
+  no_runner_to_choose | "a fielder's choice needs a runner on base"
+}
