@@ -9,4 +9,8 @@ pub table Impossible  | message: Str {
   too_many_outs       | "the half-inning would have more than three outs"
   not_a_sacrifice     | "a sacrifice needs fewer than two outs, and a runner who advances on a bunt or scores on a fly"
   no_runner_to_choose | "a fielder's choice needs a runner on base"
+  repeated_batter     | "a batting order names a player twice"
+  not_in_order        | "the player who leaves isn't in that batting order"
+  already_playing     | "the player who enters is already in that role"
+  cannot_return       | "a player who has left the game can't come back"
 }

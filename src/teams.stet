@@ -1,0 +1,53 @@
+// One team's batting order and pitcher, as substitutions change them.
+import ./baseball { Player }
+import ./impossible { Impossible }
+
+pub const order_size = 9
+
+// The pitcher may be in the order too. With a designated hitter, he usually isn't.
+pub data Lineup { order: [Player; order_size], pitcher: Player }
+
+type Slot = Int where 0 <= it < order_size
+
+pub type Team {
+  pub readonly order: [Player; order_size],
+  pub readonly pitcher: Player,
+  pub readonly due_up: Slot = 0,
+  replaced: Set<Player> = Set(),  // From either role. One who held both may still be in the other.
+}
+
+pub fn Team.new(lineup: Lineup) -> Team {
+  if Set.of(lineup.order).size < order_size { fail Impossible.repeated_batter }
+  Team { order: lineup.order, pitcher: lineup.pitcher }
+}
+
+// The player who is at bat, or who will lead off if the team is in the field.
+pub fn Team.batter(self) -> Player { @order[@due_up] }
+
+pub fn Team.is_playing(self, player: Str) -> Bool {
+  @pitcher == player or @order.any(batter => batter == player)
+}
+
+pub fn Team.call_next_batter(edit self) { @due_up = (@due_up + 1) % order_size }
+
+// Covers pinch hitters, pinch runners and fielders, since each takes a place in the order.
+pub fn Team.substitute(edit self, leaving: Player, entering: Player) {
+  claim if fails { identical(self, old self) }
+
+  slot = @order.find(leaving) else fail Impossible.not_in_order
+  if @order.has(entering) { fail Impossible.already_playing }
+  if @replaced.has(entering) { fail Impossible.cannot_return }
+  @order[slot] = entering
+  @replaced.add(leaving)
+}
+
+pub fn Team.change_pitcher(edit self, entering: Player) {
+  claim if fails { identical(self, old self) }
+
+  if entering == @pitcher { fail Impossible.already_playing }
+
+  // A pitcher who moved to another position is still in the order, and may pitch again.
+  if @replaced.has(entering) and not @order.has(entering) { fail Impossible.cannot_return }
+  @replaced.add(@pitcher)
+  @pitcher = entering
+}
