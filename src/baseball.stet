@@ -49,6 +49,8 @@ pub fn Call.is_pitch(self) -> Bool {
   self is not :automatic_ball | :automatic_strike | :intentional_walk
 }
 
+pub fn Call.is_ball_dead(self) -> Bool { self is :foul | :hit_by_pitch or not @is_pitch() }
+
 pub type Progress = continues(Count) | ends(Outcome)
 
 pub fn Count.after(self, call: Call) -> Progress {

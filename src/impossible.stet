@@ -13,4 +13,8 @@ pub table Impossible  | message: Str {
   not_in_order        | "the player who leaves isn't in that batting order"
   already_playing     | "the player who enters is already in that role"
   cannot_return       | "a player who has left the game can't come back"
+  on_both_teams       | "a player can't play for both teams at once"
+  between_innings     | "no half-inning is under way"
+  half_not_over       | "the half-inning under way has fewer than three outs"
+  wrong_half          | "that isn't the next half-inning"
 }

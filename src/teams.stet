@@ -15,9 +15,13 @@ pub type Team {
   pub readonly due_up: Slot = 0,
   replaced: Set<Player> = Set(),  // From either role. One who held both may still be in the other.
 }
+  claim every slot in 0..order_size { not @order[..slot].has(@order[slot]) }
 
 pub fn Team.new(lineup: Lineup) -> Team {
-  if Set.of(lineup.order).size < order_size { fail Impossible.repeated_batter }
+  if any slot in 0..order_size { lineup.order[..slot].has(lineup.order[slot]) } {
+    fail Impossible.repeated_batter
+  }
+
   Team { order: lineup.order, pitcher: lineup.pitcher }
 }
 

@@ -1,0 +1,217 @@
+// Replays one game's events, and says who is credited with each.
+import ./baseball { Call, Count, Matchup, Outcome, Player }
+import ./impossible { Impossible }
+import ./runners { Bases, Field, Move }
+import ./teams { Lineup, Team }
+import ./turns { Departure, Turn }
+
+pub type Side = away | home
+
+pub fn Side.other(self) -> Side {
+  if self == :away { :home } else { :away }
+}
+
+pub data Half { inning: Int, batting: Side }
+
+pub type Event =
+  | half_inning(half: Half, has_automatic_runner: Bool)  // That runner starts on second.
+  | play(call: Call, moves: List<Move>)
+  | runners(moves: List<Move>)  // Between pitches, as on a pickoff or a balk.
+  | substitution(side: Side, leaving: Player, entering: Player)
+  | pitching_change(side: Side, entering: Player)
+
+pub data Situation { count: Count, bases: Bases }
+
+pub data Appearance { outcome: Outcome, charged: Matchup }
+
+// What one play adds to the statistics.
+pub data Credit {
+  situation: Situation,     // From just before the play.
+  pitch: Matchup?,          // Who saw and threw the pitch, if there was one.
+  appearance: Appearance?,  // The plate appearance, if the play completed one.
+}
+
+pub type Game {
+  pub readonly away: Team,
+  pub readonly home: Team,
+  pub readonly half: Half = Half { inning: 1, batting: :away },  // Between halves, the next one.
+  pub readonly field: Field? = none,                             // It's none between halves.
+  pub readonly turn: Turn = Turn {},
+}
+  // Neither a count nor a departed player is carried into the next half-inning.
+  claim if @field is none { @turn == Turn {} }
+
+pub fn Game.new(away: Lineup, home: Lineup) -> Game {
+  game = Game { away: Team(away), home: Team(home) }
+  if game.home.is_playing(away.pitcher) or away.order.any(player => game.home.is_playing(player)) {
+    fail Impossible.on_both_teams
+  }
+
+  game
+}
+
+pub fn Game.team(self, side: Side) -> read Team {
+  if side == :away { @away } else { @home }
+}
+
+pub fn Game.matchup(self) -> Matchup {
+  claim result == match @half.batting {
+    :away => Matchup { batter: @away.order[@away.due_up], pitcher: @home.pitcher }
+    :home => Matchup { batter: @home.order[@home.due_up], pitcher: @away.pitcher }
+  }
+
+  Matchup { batter: @team(@half.batting).batter(), pitcher: @team(@half.batting.other()).pitcher }
+}
+
+// Only a play gives a credit.
+pub fn Game.apply(edit self, event: Event) -> Credit? {
+  claim if fails { identical(self, old self) }
+  claim if succeeds { is_right_credit(old self, event, result) }
+  claim if succeeds { is_right_turn(old self, event, self) }
+  claim if succeeds {
+    every side: Side {
+      is_right_lineup(side, (old self).team(side), event, @team(side))
+    }
+  }
+
+  // A team's order moves on only when it completes a turn, so an interrupted batter bats again.
+  claim if succeeds {
+    every side: Side {
+      @team(side).due_up
+        == if side == old @half.batting and result?.appearance is not none {
+          ((old self).team(side).due_up + 1) % 9
+        } else {
+          (old self).team(side).due_up
+        }
+    }
+  }
+
+  match event {
+    :half_inning(half, has_automatic_runner) => @begin_half(half, has_automatic_runner)
+    :play(call, moves) => return @play(call, moves)
+    :runners(moves) => @settle(@field_in_play().after(none, moves))
+    :substitution(side, leaving, entering) => @substitute(side, leaving, entering)
+    :pitching_change(side, entering) => @change_pitcher(side, entering)
+  }
+
+  none
+}
+
+spec fn is_right_credit(before: Game, event: Event, given: Credit?) -> Bool {
+  :play(call, _) = event else return given is none
+  credit = given else return false
+  credit.situation.count == before.turn.count
+    and credit.situation.bases == before.field?.bases
+    and credit.pitch == (if call.is_pitch() { before.matchup() } else { none })
+    and match before.turn.count.after(call) {
+      :continues(_) => credit.appearance is none
+      :ends(outcome) => credit.appearance is some(appearance)
+        and appearance.outcome == outcome
+        and appearance.charged == before.turn.charged(outcome, before.matchup())
+    }
+}
+
+// The turn remembers each batter and pitcher who leaves it, and nobody else, until it's over.
+spec fn is_right_turn(before: Game, event: Event, after: Game) -> Bool {
+  if after.field is none { return after.turn == Turn {} }
+  if event is :play(call, _) {
+    :continues(count) = before.turn.count.after(call) else return after.turn == Turn {}
+    return after.turn == Turn { ..before.turn, count }
+  }
+
+  Matchup { batter, pitcher } = before.matchup()
+  count = before.turn.count
+  batter_leaves =
+    event is :substitution(side, leaving, _) and side == before.half.batting and leaving == batter
+  pitcher_leaves = event is :pitching_change(team, _) and team != before.half.batting
+  after.turn.count == count
+    and after.turn.departed_batters
+      == before.turn.departed_batters
+        + (if batter_leaves { [Departure { player: batter, count }] } else { [] })
+    and after.turn.departed_pitchers
+      == before.turn.departed_pitchers
+        + (if pitcher_leaves { [Departure { player: pitcher, count }] } else { [] })
+}
+
+// A replacement takes over the role of the player who left, and no other role changes hands.
+spec fn is_right_lineup(side: Side, before: Team, event: Event, after: Team) -> Bool {
+  pitcher = if event is :pitching_change(team, reliever) and team == side {
+    reliever
+  } else {
+    before.pitcher
+  }
+
+  after.pitcher == pitcher and every slot in 0..9 {
+    after.order[slot] == match event {
+      :substitution(team, leaving, entering) if team == side and leaving == before.order[slot] =>
+        entering
+      else => before.order[slot]
+    }
+  }
+}
+
+fn Game.field_in_play(self) -> Field { @field else fail Impossible.between_innings }
+
+fn Game.begin_half(edit self, half: Half, has_automatic_runner: Bool) {
+  if @field is not none { fail Impossible.half_not_over }
+  if half != @half { fail Impossible.wrong_half }
+  @field = Field { bases: Bases { second: has_automatic_runner } }
+}
+
+fn Game.play(edit self, call: Call, moves: [Move]) -> Credit {
+  field = @field_in_play()
+  progress = @turn.count.after(call)
+  outcome = if progress is :ends(ending) { some(ending) } else { none }
+  next_field = field.after(outcome, moves, call.is_ball_dead())
+
+  matchup = @matchup()
+  credit = Credit {
+    situation: Situation { count: @turn.count, bases: field.bases },
+    pitch: if call.is_pitch() { matchup } else { none },
+    appearance: outcome.map(ending => {
+      Appearance { outcome: ending, charged: @turn.charged(ending, matchup) }
+    }),
+  }
+
+  if progress is :continues(count) {
+    @turn.count = count
+  } else {
+    @turn = Turn {}
+    edit batting = if @half.batting == :away { @away } else { @home }
+    batting.call_next_batter()
+  }
+
+  @settle(next_field)
+  credit
+}
+
+// Takes the field as a play left it, which is none after the third out. An unfinished turn is then
+// dropped, and since the order hasn't moved, its batter leads off his team's next inning.
+fn Game.settle(edit self, field: Field?) {
+  @field = field
+  if field is none {
+    @turn = Turn {}
+    @half = match @half.batting {
+      :away => Half { inning: @half.inning, batting: :home }
+      :home => Half { inning: @half.inning + 1, batting: :away }
+    }
+  }
+}
+
+fn Game.substitute(edit self, side: Side, leaving: Player, entering: Player) {
+  if @team(side.other()).is_playing(entering) { fail Impossible.on_both_teams }
+  is_at_bat = @field is not none and side == @half.batting and leaving == @team(side).batter()
+  edit team = if side == :away { @away } else { @home }
+  team.substitute(leaving, entering)
+  if is_at_bat {
+    @turn.departed_batters.push(Departure { player: leaving, count: @turn.count })
+  }
+}
+
+fn Game.change_pitcher(edit self, side: Side, entering: Player) {
+  if @team(side.other()).is_playing(entering) { fail Impossible.on_both_teams }
+  departure = Departure { player: @team(side).pitcher, count: @turn.count }
+  edit team = if side == :away { @away } else { @home }
+  team.change_pitcher(entering)
+  if @field is not none and side != @half.batting { @turn.departed_pitchers.push(departure) }
+}

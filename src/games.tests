@@ -1,0 +1,116 @@
+import arrays
+
+// The away team is a1 to a9 with the pitcher ap, and the home team is h1 to h9 with hp.
+fn lineup(team: Str) -> Lineup {
+  Lineup { order: arrays.map([1, 2, 3, 4, 5, 6, 7, 8, 9], n => "{team}{n}"), pitcher: "{team}p" }
+}
+
+fn started() -> Game {
+  var game = Game(lineup("a"), lineup("h"))
+  game.begin(1, :away)
+  game
+}
+
+fn Game.begin(edit self, inning: Int, batting: Side) {
+  _ = @apply(:half_inning(Half { inning, batting }, false))
+}
+
+// Plays the calls, and returns the last one's credit.
+fn Game.pitch(edit self, calls: [Call]) -> Credit {
+  var last: Credit? = none
+  for call in calls { last = @apply(:play(call, [])) }
+  last else panic("there's at least one call")
+}
+
+fn charged(outcome: Outcome, batter: Str, pitcher: Str) -> Appearance {
+  Appearance { outcome, charged: Matchup { batter, pitcher } }
+}
+
+const caught_stealing: List<Move> = [Move { runner: :first, fate: :out }]
+
+test "a result belongs to the situation before its pitch" {
+  var game = started()
+  expect game.pitch([:double, :ball, :foul, :home_run]) == Credit {
+    situation: Situation { count: Count { balls: 1, strikes: 1 }, bases: Bases { second: true } },
+    pitch: Matchup { batter: "a2", pitcher: "hp" },
+    appearance: charged(:home_run, "a2", "hp"),
+  }
+}
+
+test "the strikeout is the first batter's, and the pitch is his substitute's" {
+  var game = started()
+  _ = game.pitch([:strike, :foul])
+  _ = game.apply(:substitution(:away, "a1", "x"))
+  credit = game.pitch([:strike])
+  expect credit.appearance == charged(:strikeout, "a1", "hp")
+  expect credit.pitch == Matchup { batter: "x", pitcher: "hp" }
+  expect game.pitch([:strike, :strike, :strike]).appearance == charged(:strikeout, "a2", "hp")
+}
+
+test "when both leave at a full count, each keeps only his own kind of result" {
+  var game = started()
+  _ = game.pitch([:strike, :strike, :ball, :ball, :ball])
+  _ = game.apply(:substitution(:away, "a1", "x"))
+  _ = game.apply(:pitching_change(:home, "y"))
+  (call, expected): (Call, Appearance) = each(
+    (:strike, charged(:strikeout, "a1", "y")),
+    (:ball, charged(:walk, "x", "hp")),
+    (:intentional_walk, charged(:walk, "x", "hp")),
+    (:hit_by_pitch, charged(:hit_by_pitch, "x", "y")),
+  )
+  expect game.pitch([call]).appearance == expected
+}
+
+test "changes away from the plate don't touch the turn" {
+  var game = started()
+  _ = game.pitch([:strike, :strike, :ball, :ball, :ball])
+  _ = game.apply(:substitution(:away, "a2", "x"))
+  _ = game.apply(:substitution(:home, "h1", "y"))
+  _ = game.apply(:pitching_change(:away, "z"))
+  expect game.turn == Turn { count: Count { balls: 3, strikes: 2 } }
+}
+
+test "after a runner's third out, the batter starts fresh next inning" {
+  var game = started()
+  _ = game.pitch([:out, :out, :single, :strike, :strike])
+  _ = game.apply(:substitution(:away, "a4", "x"))
+  credit = game.apply(each(:play(:ball, caught_stealing), :runners(caught_stealing)))
+  expect credit?.appearance is none
+
+  game.begin(1, :home)
+  _ = game.pitch([:out, :out, :out])
+  game.begin(2, :away)
+  expect game.pitch([:strike, :strike]).appearance is none
+  expect game.pitch([:strike]).appearance == charged(:strikeout, "x", "hp")
+}
+
+test "a runner's third out on ball four doesn't undo the walk" {
+  var game = started()
+  _ = game.pitch([:out, :out, :single, :ball, :ball, :ball])
+  expect game.apply(:play(:ball, caught_stealing))?.appearance == charged(:walk, "a4", "hp")
+  expect game.away.batter() == "a5"
+}
+
+test "an automatic runner starts on second, and an automatic call is no pitch" {
+  var game = Game(lineup("a"), lineup("h"))
+  _ = game.apply(:half_inning(Half { inning: 1, batting: :away }, true))
+  credit = game.pitch([each(:automatic_ball, :automatic_strike, :intentional_walk)])
+  expect credit.situation.bases == Bases { second: true }
+  expect credit.pitch is none
+}
+
+test "half-innings come in order, with three outs each" {
+  var game = started()
+  expect game.begin(1, :home) fails :half_not_over
+  _ = game.pitch([:out, :out, :out])
+  expect game.pitch([:ball]) fails :between_innings
+  expect game.apply(:runners([])) fails :between_innings
+  expect game.begin(2, each(:away, :home)) fails :wrong_half
+}
+
+test "nobody plays for both teams at once" {
+  expect Game(lineup("a"), Lineup { ..lineup("h"), pitcher: each("a1", "ap") }) fails :on_both_teams
+  var game = started()
+  expect game.apply(:substitution(:away, "a1", each("h1", "hp"))) fails :on_both_teams
+  expect game.apply(:pitching_change(:home, each("a1", "ap"))) fails :on_both_teams
+}
