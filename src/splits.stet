@@ -1,0 +1,107 @@
+// Adds up credits by player and situation, over any number of games.
+import ./baseball { Matchup, Player }
+import ./games { Credit, Situation }
+import ./stats { Line, Stat }
+
+pub type Role = batter | pitcher
+
+// One player's statistics in one role.
+pub type Breakdown {
+  pub readonly total: Line = Line.empty(),
+  pub readonly by_situation: Map<Situation, Line> = Map(),
+}
+  claim every stat: Stat {
+    @total.count(stat) == @by_situation.values().sum(line => line.count(stat))
+  }
+
+fn Breakdown.record(edit self, situation: Situation, stat: Stat) {
+  claim every place: Situation, other: Stat {
+    @tally(place, other)
+      == (old self).tally(place, other) + one_if(place == situation and other == stat)
+  }
+
+  @total.record(stat)
+  @by_situation.get_or_insert(situation, Line.empty()).record(stat)
+}
+
+// Merges the situations that have the same key, as in `grouped(situation => situation.count)`.
+pub fn Breakdown.grouped<K: Key + Copy>(self, key: pure fn(Situation) -> K) -> Map<K, Line> {
+  claim every stat: Stat {
+    result.values().sum(line => line.count(stat)) == @total.count(stat)
+  }
+
+  var groups = Map<K, Line>()
+  entries = @by_situation.entry_list()
+  for done, entry in entries {
+    invariant every stat: Stat {
+      groups.values().sum(line => line.count(stat))
+        == entries[..done].sum(each_entry => each_entry.value.count(stat))
+    }
+
+    groups.get_or_insert(key(entry.key), Line.empty()).merge(entry.value)
+  }
+
+  groups
+}
+
+pub type Splits { breakdowns: Map<(Role, Player), Breakdown> = Map() }
+
+pub fn Splits.new() -> Splits { Splits {} }
+
+// It's none if nothing has been credited to the player in that role.
+pub fn Splits.breakdown(self, role: Role, player: Player) -> read Breakdown? {
+  @breakdowns.get((role, player))
+}
+
+pub fn Splits.add(edit self, credit: Credit) {
+  // The pitch and the result each count once for their batter and once for their pitcher, in the
+  // credit's situation, and nothing else changes.
+  claim every role: Role, player: Player, situation: Situation, stat: Stat {
+    @tally(role, player, situation, stat)
+      == (old self).tally(role, player, situation, stat)
+        + one_if(situation == credit.situation and is_credited(credit, role, player, stat))
+  }
+
+  if credit.pitch is some(matchup) { @record(matchup, credit.situation, :pitch) }
+  if credit.appearance is some(appearance) {
+    @record(appearance.charged, credit.situation, :result(appearance.outcome))
+  }
+}
+
+fn Splits.record(edit self, matchup: Matchup, situation: Situation, stat: Stat) {
+  claim every role: Role, player: Player, place: Situation, other: Stat {
+    @tally(role, player, place, other)
+      == (old self).tally(role, player, place, other)
+        + one_if(plays(matchup, role, player) and place == situation and other == stat)
+  }
+
+  @breakdowns.get_or_insert((:batter, matchup.batter), Breakdown {}).record(situation, stat)
+  @breakdowns.get_or_insert((:pitcher, matchup.pitcher), Breakdown {}).record(situation, stat)
+}
+
+spec fn one_if(condition: Bool) -> Int {
+  if condition { 1 } else { 0 }
+}
+
+spec fn Breakdown.tally(self, situation: Situation, stat: Stat) -> Int {
+  line = @by_situation.get(situation) else return 0
+  line.count(stat)
+}
+
+spec fn Splits.tally(self, role: Role, player: Player, situation: Situation, stat: Stat) -> Int {
+  breakdown = @breakdown(role, player) else return 0
+  breakdown.tally(situation, stat)
+}
+
+spec fn is_credited(credit: Credit, role: Role, player: Player, stat: Stat) -> Bool {
+  match stat {
+    :pitch => credit.pitch is some(matchup) and plays(matchup, role, player)
+    :result(outcome) => credit.appearance is some(appearance)
+      and appearance.outcome == outcome
+      and plays(appearance.charged, role, player)
+  }
+}
+
+spec fn plays(matchup: Matchup, role: Role, player: Player) -> Bool {
+  player == if role == :batter { matchup.batter } else { matchup.pitcher }
+}
