@@ -1,0 +1,95 @@
+// Reads one line of a game file. README.md describes the format.
+import arrays
+import ./baseball { Call }
+import ./games { Event, Half, Side }
+import ./runners { Fate, Move, Runner }
+import ./teams { Lineup, order_size }
+
+pub type Entry = game(id: Text) | lineup(Side, Lineup) | event(Event) | end
+
+pub table Malformed | message: Str {
+  not_utf8          | "the line isn't UTF-8"
+  unknown_word      | "expected a call such as ball, or game, away, home, top, bottom, runners, sub, pitcher or end"
+  game              | "expected: game ID"
+  lineup            | "expected: away|home, nine batters, and then pitcher NAME"
+  half_inning       | "expected: top|bottom INNING [runner]"
+  move              | "expected a runner's move, such as 1-2, 3-H, B-1 or 2x"
+  substitution      | "expected: sub away|home LEAVING ENTERING"
+  pitching_change   | "expected: pitcher away|home ENTERING"
+  end               | "expected nothing after end"
+}
+
+// Returns none for a line that's blank or only a comment.
+pub fn parse_line(line: [u8]) -> Entry? {
+  text = line.cut('#').0.utf8() else fail Malformed.not_utf8
+  words = text.words().list()
+  keyword = try words.first()
+  operands = words[1..]
+  match keyword {
+    "game" => if operands is [id] { :game(id) } else { fail Malformed.game }
+    "away" => :lineup(:away, parse_lineup(operands) else fail Malformed.lineup)
+    "home" => :lineup(:home, parse_lineup(operands) else fail Malformed.lineup)
+    "end" => if operands.is_empty() { :end } else { fail Malformed.end }
+    else => :event(parse_event(keyword, operands))
+  }
+}
+
+fn parse_event(keyword: Str, operands: [Str]) -> Event {
+  match keyword {
+    "top" => parse_half(:away, operands) else fail Malformed.half_inning
+    "bottom" => parse_half(:home, operands) else fail Malformed.half_inning
+    "runners" if operands.is_empty() => fail Malformed.move
+    "runners" => :runners(parse_moves(operands))
+    "sub" => parse_substitution(operands) else fail Malformed.substitution
+    "pitcher" => parse_pitching_change(operands) else fail Malformed.pitching_change
+    else => :play(Call.from_name(keyword) else fail Malformed.unknown_word, parse_moves(operands))
+  }
+}
+
+fn parse_lineup(words: [Str]) -> Lineup? {
+  if words.size != order_size + 2 or words[order_size] != "pitcher" { return none }
+  Lineup { order: arrays.filled_by(slot => copy words[slot]), pitcher: words[order_size + 1] }
+}
+
+fn parse_half(batting: Side, words: [Str]) -> Event? {
+  inning = try (try words.first()).parse_digits(10)
+  has_runner = words[1..] is ["runner"]
+  if words.size > 1 and not has_runner { return none }
+  :half_inning(Half { inning, batting }, has_runner)
+}
+
+fn parse_substitution(words: [Str]) -> Event? {
+  [side, leaving, entering] = words else return none
+  :substitution(try Side.from_name(side), leaving, entering)
+}
+
+fn parse_pitching_change(words: [Str]) -> Event? {
+  [side, entering] = words else return none
+  :pitching_change(try Side.from_name(side), entering)
+}
+
+fn parse_moves(words: [Str]) -> List<Move> {
+  words.map(word => parse_move(word) else fail Malformed.move)
+}
+
+fn parse_move(word: Str) -> Move? {
+  runner = try runner_named(try word.get(0))
+  Move { runner, fate: try fate_named(word[1..]) }
+}
+
+table runner_named(letter: u8) -> Runner? {
+  'B'  => :batter
+  '1'  => :first
+  '2'  => :second
+  '3'  => :third
+  else => none
+}
+
+table fate_named(text: Str) -> Fate? {
+  "x"  => :out
+  "-1" => :first
+  "-2" => :second
+  "-3" => :third
+  "-H" => :home
+  else => none
+}

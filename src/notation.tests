@@ -1,0 +1,44 @@
+test "blank lines and comments are skipped" {
+  expect parse_line(each("", " \t\r", "# ball")) is none
+  expect parse_line("  ball# outside\r") == :event(:play(:ball, []))
+}
+
+test "each kind of line is read" {
+  expect parse_line("game g1") == :game("g1")
+  expect parse_line("end") == :end
+  expect parse_line("home a b c d e f g h Peña pitcher p") == :lineup(:home, Lineup {
+    order: ["a", "b", "c", "d", "e", "f", "g", "h", "Peña"],
+    pitcher: "p",
+  })
+
+  expect parse_line("top 1") == :event(:half_inning(Half { inning: 1, batting: :away }, false))
+  expect parse_line("bottom 10 runner")
+    == :event(:half_inning(Half { inning: 10, batting: :home }, true))
+  expect parse_line("sub away a b") == :event(:substitution(:away, "a", "b"))
+  expect parse_line("pitcher home p") == :event(:pitching_change(:home, "p"))
+  expect parse_line("runners 1x") == :event(:runners([Move { runner: :first, fate: :out }]))
+}
+
+test "every play is read back as it's written" (call: Call, moves: List<Move>) {
+  var line = "{call.name}"
+  for move in moves {
+    line += " " + ["B", "1", "2", "3"][move.runner.base]
+    line += ["x", "-1", "-2", "-3", "-H"][move.fate.base else 0]
+  }
+
+  expect parse_line(line) == :event(:play(call, moves))
+}
+
+test "a malformed line says what was expected" {
+  expect parse_line([0xff]) fails :not_utf8
+  expect parse_line(each("walk", "Ball")) fails :unknown_word
+  expect parse_line(each("game", "game a b")) fails :game
+  expect parse_line(
+    each("away", "away a b c pitcher p", "home 1 2 3 4 5 6 7 8 9 10 p")
+  ) fails :lineup
+  expect parse_line(each("top", "top -1", "top 99999999999999999999", "top 1 2")) fails :half_inning
+  expect parse_line(each("runners", "ball 1", "ball 4-H", "ball 1-2x", "ball é")) fails :move
+  expect parse_line(each("sub away a", "sub us a b")) fails :substitution
+  expect parse_line(each("pitcher p", "pitcher us p")) fails :pitching_change
+  expect parse_line("end now") fails :end
+}
