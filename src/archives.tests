@@ -1,0 +1,71 @@
+import ./splits { Role }
+
+const lineups =
+  "away a1 a2 a3 a4 a5 a6 a7 a8 a9 pitcher ap\nhome h1 h2 h3 h4 h5 h6 h7 h8 h9 pitcher hp"
+
+// The first of the events, which are separated by commas, is on line 5.
+fn game_file(id: Str, events: Str) -> Text {
+  "game {id}\n{lineups}\ntop 1\n{events.replace(", ", "\n")}\nend\n"
+}
+
+// Returns the player's pitches and plate appearances.
+fn Archive.figures(self, role: Role, player: Str) -> (Int, Int)? {
+  total = (try @splits.breakdown(role, player)).total
+  (total.count(:pitch), total.plate_appearances())
+}
+
+test "games add up within a file and across files" {
+  var archive = Archive()
+  archive.add_file(game_file("1", "ball, single") + game_file("2", "out, out"))
+  archive.add_file(game_file("3", "home_run"))
+  archive.add_file("")
+  expect archive.figures(:batter, "a1") == (4, 3)
+  expect archive.figures(:pitcher, "hp") == (5, 4)
+}
+
+test "a game that ends partway through a turn counts its pitches, and carries nothing over" {
+  var archive = Archive()
+  archive.add_file(game_file("1", "strike, strike") + game_file("2", "strike"))
+  expect archive.figures(:batter, "a1") == (3, 0)
+}
+
+test "a file from Windows is read" {
+  var archive = Archive()
+  archive.add_file("\u{feff}" + game_file("1", "single").replace("\n", "\r\n"))
+  expect archive.figures(:batter, "a1") == (1, 1)
+}
+
+test "a bad game adds nothing, and can be added once it's mended" {
+  var archive = Archive()
+  expect archive.add_file(game_file("1", "out") + game_file("2", "single, single")) fails BadLine {
+    line_number: 12,
+    problem: :impossible(:runners_collide),
+  }
+
+  expect archive.figures(:pitcher, "hp") == (1, 1)
+  archive.add_file(game_file("2", "single, single 1-2"))
+  expect archive.figures(:pitcher, "hp") == (3, 3)
+}
+
+test "a bad line is reported by its number" {
+  (contents, line_number, problem): (Text, Int, Problem) = each(
+    ("\n# notes\nball", 3, :misplaced(:needs_game)),
+    ("game 1\ntop 1", 2, :misplaced(:needs_away)),
+    ("game 1\n{lineups.replace("home", "away")}", 3, :misplaced(:needs_home)),
+    ("game 1\n{lineups.replace("a2", "a1")}", 2, :impossible(:repeated_batter)),
+    ("game 1\n{lineups}\ntop 1\n", 4, :misplaced(:needs_end)),
+    (game_file("1", "game 2"), 5, :misplaced(:needs_end)),
+    (game_file("1", "out").repeat(2), 7, :misplaced(:repeated_game)),
+    (game_file("1", "out, bunt"), 6, :malformed(:unknown_word)),
+  )
+  var archive = Archive()
+  expect archive.add_file(contents) fails BadLine { line_number, problem }
+}
+
+test "a damaged file is read or refused, without a panic" (position: u16, new_byte: u8?) {
+  events = "single, ball 1-2, sub away a2 x, pitcher home y, runners 2x, out, out, bottom 1 runner"
+  var contents = game_file("1", events).into_bytes(), archive = Archive()
+  index = Int(position) % contents.size
+  if new_byte is some(byte) { contents[index] = byte } else { contents.truncate(index) }
+  archive.add_file(contents) catch e { expect 1 <= e.line_number <= contents.split('\n').count() }
+}
