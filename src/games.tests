@@ -1,8 +1,8 @@
-import arrays
-
 // The away team is a1 to a9 with the pitcher ap, and the home team is h1 to h9 with hp.
 fn lineup(team: Str) -> Lineup {
-  Lineup { order: arrays.map([1, 2, 3, 4, 5, 6, 7, 8, 9], n => "{team}{n}"), pitcher: "{team}p" }
+  var order: [Player; 9] = ["1", "2", "3", "4", "5", "6", "7", "8", "9"]
+  for edit player in order { player.insert(0, team) }
+  Lineup { order, pitcher: "{team}p" }
 }
 
 fn started() -> Game {

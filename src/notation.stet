@@ -1,9 +1,8 @@
 // Reads one line of a game file. README.md describes the format.
-import arrays
 import ./baseball { Call }
 import ./games { Event, Half, Side }
 import ./runners { Fate, Move, Runner }
-import ./teams { Lineup, order_size }
+import ./teams { Lineup }
 
 pub type Entry = game(id: Text) | lineup(Side, Lineup) | event(Event) | end
 
@@ -47,8 +46,8 @@ fn parse_event(keyword: Str, operands: [Str]) -> Event {
 }
 
 fn parse_lineup(words: [Str]) -> Lineup? {
-  if words.size != order_size + 2 or words[order_size] != "pitcher" { return none }
-  Lineup { order: arrays.filled_by(slot => copy words[slot]), pitcher: words[order_size + 1] }
+  [b1, b2, b3, b4, b5, b6, b7, b8, b9, "pitcher", pitcher] = words else return none
+  Lineup { order: [b1, b2, b3, b4, b5, b6, b7, b8, b9], pitcher }
 }
 
 fn parse_half(batting: Side, words: [Str]) -> Event? {

@@ -2,7 +2,7 @@
 import ./baseball { Player }
 import ./impossible { Impossible }
 
-pub const order_size = 9
+const order_size = 9
 
 // The pitcher may be in the order too. With a designated hitter, he usually isn't.
 pub data Lineup { order: [Player; order_size], pitcher: Player }
