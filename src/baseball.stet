@@ -58,6 +58,11 @@ pub fn Count.after(self, call: Call) -> Progress {
   spec is_strike = call is :strike | :automatic_strike
   claim (result == :ends(:walk)) == (call == :intentional_walk or (is_ball and @balls == 3))
   claim (result == :ends(:strikeout)) == (is_strike and @strikes == 2)
+  claim if result is :ends(outcome) and outcome is not :walk | :strikeout {
+    outcome.name == call.name
+  }
+
+  claim if result is :continues(_) { is_ball or is_strike or call == :foul }
   claim if result is :continues(next) {
     next.balls == @balls + (if is_ball { 1 } else { 0 })
       and next.strikes == min(@strikes + (if is_ball { 0 } else { 1 }), 2)

@@ -74,6 +74,9 @@ pub fn Game.apply(edit self, event: Event) -> Credit? {
     }
   }
 
+  // The teams never change sides while a turn goes on.
+  claim if @field is not none { @half == old @half }
+
   // A team's order moves on only when it completes a turn, so an interrupted batter bats again.
   claim if succeeds {
     every side: Side {
