@@ -12,3 +12,22 @@
 4. When a runner makes the third out partway through a turn, the pitches count, no plate appearance is recorded, and that batter starts fresh next inning.
 5. A player's results by situation add up to his totals.
 6. An impossible event is reported, and changes nothing.
+
+## Other rules
+- An intentional walk is a walk, so a departed pitcher can be charged with it. A hit batter isn't one.
+- An intentional walk, an automatic ball and an automatic strike aren't counted as pitches.
+- A third out on ball four doesn't undo the walk, since that turn was completed.
+- If a batter is replaced and a runner then makes the third out, the substitute leads off next inning, and the first batter can't be charged any more.
+- A game may end at any point. An unfinished turn's pitches count, and it records no plate appearance.
+- The score isn't kept, so a game isn't checked for ending too early or too late.
+- A game ID that has already been counted is refused, so that no game counts twice.
+- A game with a bad line or no `end` adds nothing. In the library, the games before it stay counted. The command stops, and prints no statistics.
+- A batting order has nine different players. Batting out of order can't be written.
+- A player who has left can't come back for that team, but a pitcher who stays in the order may pitch again. To move a pitcher into the order, write the `sub` before the `pitcher` line.
+- A pitcher who is replaced in the order goes on pitching until a `pitcher` line, as a two-way player may.
+- Nobody plays for both teams at once.
+- Runners can't share a base, pass each other or go back. Sharing and passing aren't checked on a play that makes the third out. A fourth out is refused.
+- On a foul, a hit batter or a call with no pitch, only forced runners move.
+- The batter can run on a third strike only if first base is open or two are out.
+- A sacrifice needs fewer than two outs, and a runner who advances on the bunt or scores on the fly. A fielder's choice needs a runner on base.
+- AB, AVG, OBP and SLG follow the official definitions. Rates are rounded half up, and are a dash when there were no chances.
