@@ -45,11 +45,19 @@ pub type Call =
   | sacrifice_bunt
   | sacrifice_fly
 
+// The claims on a game call this function and the next, so each has its answers listed here.
 pub fn Call.is_pitch(self) -> Bool {
+  claim result != (self is :automatic_ball | :automatic_strike | :intentional_walk)
+
   self is not :automatic_ball | :automatic_strike | :intentional_walk
 }
 
-pub fn Call.is_ball_dead(self) -> Bool { self is :foul | :hit_by_pitch or not @is_pitch() }
+pub fn Call.is_ball_dead(self) -> Bool {
+  claim result
+    == (self is :foul | :hit_by_pitch | :automatic_ball | :automatic_strike | :intentional_walk)
+
+  self is :foul | :hit_by_pitch or not @is_pitch()
+}
 
 pub type Progress = continues(Count) | ends(Outcome)
 

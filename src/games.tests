@@ -99,6 +99,27 @@ test "an automatic runner starts on second, and an automatic call is no pitch" {
   expect credit.pitch is none
 }
 
+test "a runner may go on any call but a foul, a hit batter or one with no pitch" {
+  var game = started()
+  _ = game.pitch([:double])
+  call = each(Call.all)
+  run: Event = :play(call, [Move { runner: :second, fate: :home }])
+  if call is :foul | :hit_by_pitch | :automatic_ball | :automatic_strike | :intentional_walk {
+    expect game.apply(run) fails :dead_ball
+  } else {
+    expect game.apply(run) succeeds
+  }
+}
+
+test "a batter can run on a third strike that was thrown, but not on an automatic one" {
+  var game = started()
+  _ = game.pitch([:strike, :strike])
+  reach = [Move { runner: :batter, fate: :first }]
+  expect game.apply(:play(:automatic_strike, reach)) fails :dead_ball
+  expect game.apply(:play(:strike, reach))?.appearance == charged(:strikeout, "a1", "hp")
+  expect game.field == Field { bases: Bases { first: true } }
+}
+
 test "half-innings come in order, with three outs each" {
   var game = started()
   expect game.begin(1, :home) fails :half_not_over
