@@ -42,6 +42,14 @@ pub type Game {
   claim if @field is none { @turn == Turn {} }
 
 pub fn Game.new(away: Lineup, home: Lineup) -> Game {
+  claim if succeeds {
+    result.field is none and result.half == Half { inning: 1, batting: :away }
+  }
+
+  claim if succeeds {
+    starts_with(result.away, away) and starts_with(result.home, home)
+  }
+
   game = Game { away: Team(away), home: Team(home) }
   if game.home.is_playing(away.pitcher) or away.order.any(player => game.home.is_playing(player)) {
     fail Impossible.on_both_teams
@@ -50,7 +58,16 @@ pub fn Game.new(away: Lineup, home: Lineup) -> Game {
   game
 }
 
+spec fn starts_with(team: Team, lineup: Lineup) -> Bool {
+  team.order == lineup.order and team.pitcher == lineup.pitcher and team.due_up == 0
+}
+
 pub fn Game.team(self, side: Side) -> read Team {
+  claim identical(result, match side {
+    :away => @away
+    :home => @home
+  })
+
   if side == :away { @away } else { @home }
 }
 
@@ -68,6 +85,8 @@ pub fn Game.apply(edit self, event: Event) -> Credit? {
   claim if fails { identical(self, old self) }
   claim if succeeds { is_right_credit(old self, event, result) }
   claim if succeeds { is_right_turn(old self, event, self) }
+  claim if succeeds { is_right_field(old @field, old @turn.count, event, @field) }
+  claim if succeeds { is_right_half(old self, self) }
   claim if succeeds {
     every side: Side {
       is_right_lineup(side, (old self).team(side), event, @team(side))
@@ -134,6 +153,28 @@ spec fn is_right_turn(before: Game, event: Event, after: Game) -> Bool {
     and after.turn.departed_pitchers
       == before.turn.departed_pitchers
         + (if pitcher_leaves { [Departure { player: pitcher, count }] } else { [] })
+}
+
+// A half-inning starts with no outs, and goes on until a play or a runner makes the third.
+spec fn is_right_field(before: Field?, count: Count, event: Event, after: Field?) -> Bool {
+  match event {
+    :half_inning(_, has_runner) => after == Field { bases: Bases { second: has_runner }, outs: 0 }
+    :play(call, moves) =>
+      before is some(field) and field.leads_to(outcome_of(count, call), moves, after)
+    :runners(moves) => before is some(field) and field.leads_to(none, moves, after)
+    :substitution(_, _, _) | :pitching_change(_, _) => after == before
+  }
+}
+
+spec fn outcome_of(count: Count, call: Call) -> Outcome? {
+  if count.after(call) is :ends(outcome) { outcome } else { none }
+}
+
+// When a half-inning ends, the other side bats next, and the bottom half also ends the inning.
+spec fn is_right_half(before: Game, after: Game) -> Bool {
+  if before.field is none or after.field is not none { return after.half == before.half }
+  after.half.batting != before.half.batting
+    and after.half.inning == before.half.inning + (if before.half.batting == :home { 1 } else { 0 })
 }
 
 // A replacement takes over the role of the player who left, and no other role changes hands.

@@ -84,6 +84,16 @@ test "after a runner's third out, the batter starts fresh next inning" {
   expect game.pitch([:strike]).appearance == charged(:strikeout, "x", "hp")
 }
 
+test "a runner's first or second out leaves the turn as it was" {
+  var game = started()
+  if each(false, true) { _ = game.pitch([:out]) }
+  _ = game.pitch([:single, :strike, :strike])
+  batter = game.away.batter()
+  _ = game.apply(:substitution(:away, batter, "x"))
+  _ = game.apply(each(:play(:ball, caught_stealing), :runners(caught_stealing)))
+  expect game.pitch([:strike]).appearance == charged(:strikeout, batter, "hp")
+}
+
 test "a runner's third out on ball four doesn't undo the walk" {
   var game = started()
   _ = game.pitch([:out, :out, :single, :ball, :ball, :ball])

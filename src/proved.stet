@@ -1,0 +1,33 @@
+// Rules that span several events, proved of the real calls. Nothing runs these functions.
+import ./games { Event, Game }
+import ./turns { Turn }
+
+// A batter never loses his turn to a runner's third out. Whatever happens in between, his place in
+// the order leads off the next inning, at 0-0 and with no departed player to be charged.
+pub fn interrupted_batter_starts_fresh(take game: Game, third_out: Event, later: [Event]) -> Bool {
+  claim if succeeds { result }
+
+  if game.field is none { return true }
+  half = game.half
+  slot = game.team(half.batting).due_up
+  credit = game.apply(third_out)
+  if game.field is not none or credit?.appearance is not none { return true }
+
+  for event in later {
+    invariant game.team(half.batting).due_up == slot
+    invariant if game.half.batting == half.batting {
+      game.field is none and game.half.inning == half.inning + 1
+    } else {
+      game.half.inning == half.inning + (if half.batting == :home { 1 } else { 0 })
+    }
+
+    _ = game.apply(event)
+    if game.field is not none and game.half.batting == half.batting {
+      return game.half.inning == half.inning + 1
+        and game.team(half.batting).due_up == slot
+        and game.turn == Turn {}
+    }
+  }
+
+  true
+}
