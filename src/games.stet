@@ -40,8 +40,12 @@ pub type Game {
 }
   // Neither a count nor a departed player is carried into the next half-inning.
   claim if @field is none { @turn == Turn {} }
+  // Nobody plays for both teams at once.
+  claim not @home.is_playing(@away.pitcher)
+    and every player in @away.order { not @home.is_playing(player) }
 
 pub fn Game.new(away: Lineup, home: Lineup) -> Game {
+  claim succeeds == (away.has_no_repeats() and home.has_no_repeats() and are_apart(away, home))
   claim if succeeds {
     result.field is none and result.half == Half { inning: 1, batting: :away }
   }
@@ -50,16 +54,26 @@ pub fn Game.new(away: Lineup, home: Lineup) -> Game {
     starts_with(result.away, away) and starts_with(result.home, home)
   }
 
-  game = Game { away: Team(away), home: Team(home) }
-  if game.home.is_playing(away.pitcher) or away.order.any(player => game.home.is_playing(player)) {
+  away_team = Team(away)
+  home_team = Team(home)
+  if home_team.is_playing(away.pitcher) or away.order.any(player => home_team.is_playing(player)) {
     fail Impossible.on_both_teams
   }
 
-  game
+  Game { away: away_team, home: home_team }
+}
+
+spec fn are_apart(away: Lineup, home: Lineup) -> Bool {
+  away.pitcher != home.pitcher
+    and not home.order.has(away.pitcher)
+    and every player in away.order { player != home.pitcher and not home.order.has(player) }
 }
 
 spec fn starts_with(team: Team, lineup: Lineup) -> Bool {
-  team.order == lineup.order and team.pitcher == lineup.pitcher and team.due_up == 0
+  team.order == lineup.order
+    and team.pitcher == lineup.pitcher
+    and team.due_up == 0
+    and every player: Player { not team.has_replaced(player) }
 }
 
 pub fn Game.team(self, side: Side) -> read Team {
@@ -82,6 +96,7 @@ pub fn Game.matchup(self) -> Matchup {
 
 // Only a play gives a credit.
 pub fn Game.apply(edit self, event: Event) -> Credit? {
+  claim succeeds == is_possible(old self, event)
   claim if fails { identical(self, old self) }
   claim if succeeds { is_right_credit(old self, event, result) }
   claim if succeeds { is_right_turn(old self, event, self) }
@@ -91,6 +106,26 @@ pub fn Game.apply(edit self, event: Event) -> Credit? {
     every side: Side {
       is_right_lineup(side, (old self).team(side), event, @team(side))
     }
+  }
+
+  claim if succeeds {
+    every side: Side {
+      remembers_replaced(side, (old self).team(side), event, @team(side))
+    }
+  }
+
+  // A player who has left the game stays out.
+  claim every side: Side, player: Player {
+    if (old self).team(side).has_replaced(player) and not (old self).team(side).is_playing(player) {
+      not @team(side).is_playing(player)
+    }
+  }
+
+  // Whatever the count and the runners, a turn can always go on, and can always be completed.
+  claim if old @field is not none
+      and event is :play(call, [])
+      and call is :ball | :strike | :foul | :out {
+    succeeds
   }
 
   // The teams never change sides while a turn goes on.
@@ -117,6 +152,23 @@ pub fn Game.apply(edit self, event: Event) -> Credit? {
   }
 
   none
+}
+
+spec fn is_possible(game: Game, event: Event) -> Bool {
+  match event {
+    :half_inning(half, _) => game.field is none and half == game.half
+    :play(call, moves) => game.field is some(field)
+      and field.allows(outcome_of(game.turn.count, call), moves, call.is_ball_dead())
+    :runners(moves) => game.field is some(field) and field.allows(none, moves, false)
+    :substitution(side, leaving, entering) => game.team(side).allows_substitution(leaving, entering)
+      and not is_opponent(game, side, entering)
+    :pitching_change(side, entering) =>
+      game.team(side).allows_pitcher(entering) and not is_opponent(game, side, entering)
+  }
+}
+
+spec fn is_opponent(game: Game, side: Side, player: Player) -> Bool {
+  if side == :away { game.home.is_playing(player) } else { game.away.is_playing(player) }
 }
 
 spec fn is_right_credit(before: Game, event: Event, given: Credit?) -> Bool {
@@ -191,6 +243,18 @@ spec fn is_right_lineup(side: Side, before: Team, event: Event, after: Team) -> 
         entering
       else => before.order[slot]
     }
+  }
+}
+
+// A team remembers each player whom it replaces, and nobody else, so that he can't come back.
+spec fn remembers_replaced(side: Side, before: Team, event: Event, after: Team) -> Bool {
+  every player: Player {
+    after.has_replaced(player)
+      == (before.has_replaced(player) or match event {
+        :substitution(team, leaving, _) => team == side and player == leaving
+        :pitching_change(team, _) => team == side and player == before.pitcher
+        else => false
+      })
   }
 }
 

@@ -18,6 +18,8 @@ pub type Team {
   claim every slot in 0..order_size { not @order[..slot].has(@order[slot]) }
 
 pub fn Team.new(lineup: Lineup) -> Team {
+  claim succeeds == lineup.has_no_repeats()
+
   if any slot in 0..order_size { lineup.order[..slot].has(lineup.order[slot]) } {
     fail Impossible.repeated_batter
   }
@@ -29,6 +31,8 @@ pub fn Team.new(lineup: Lineup) -> Team {
 pub fn Team.batter(self) -> Player { @order[@due_up] }
 
 pub fn Team.is_playing(self, player: Str) -> Bool {
+  claim result == (player == @pitcher or any batter in @order { batter == player })
+
   @pitcher == player or @order.any(batter => batter == player)
 }
 
@@ -36,6 +40,7 @@ pub fn Team.call_next_batter(edit self) { @due_up = (@due_up + 1) % order_size }
 
 // Covers pinch hitters, pinch runners and fielders, since each takes a place in the order.
 pub fn Team.substitute(edit self, leaving: Player, entering: Player) {
+  claim succeeds == (old self).allows_substitution(leaving, entering)
   claim if fails { identical(self, old self) }
 
   slot = @order.find(leaving) else fail Impossible.not_in_order
@@ -46,6 +51,7 @@ pub fn Team.substitute(edit self, leaving: Player, entering: Player) {
 }
 
 pub fn Team.change_pitcher(edit self, entering: Player) {
+  claim succeeds == (old self).allows_pitcher(entering)
   claim if fails { identical(self, old self) }
 
   if entering == @pitcher { fail Impossible.already_playing }
@@ -54,4 +60,20 @@ pub fn Team.change_pitcher(edit self, entering: Player) {
   if @replaced.has(entering) and not @order.has(entering) { fail Impossible.cannot_return }
   @replaced.add(@pitcher)
   @pitcher = entering
+}
+
+pub spec fn Lineup.has_no_repeats(self) -> Bool {
+  every later in 0..9 {
+    every earlier in 0..later { @order[earlier] != @order[later] }
+  }
+}
+
+pub spec fn Team.has_replaced(self, player: Player) -> Bool { @replaced.has(player) }
+
+pub spec fn Team.allows_substitution(self, leaving: Player, entering: Player) -> Bool {
+  @order.has(leaving) and not @order.has(entering) and not @has_replaced(entering)
+}
+
+pub spec fn Team.allows_pitcher(self, entering: Player) -> Bool {
+  entering != @pitcher and (@order.has(entering) or not @has_replaced(entering))
 }
