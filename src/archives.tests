@@ -1,5 +1,3 @@
-import ./splits { Role }
-
 const lineups =
   "away a1 a2 a3 a4 a5 a6 a7 a8 a9 pitcher ap\nhome h1 h2 h3 h4 h5 h6 h7 h8 h9 pitcher hp"
 
@@ -27,6 +25,18 @@ test "a game that ends partway through a turn counts its pitches, and carries no
   var archive = Archive()
   archive.add_file(game_file("1", "strike, strike") + game_file("2", "strike"))
   expect archive.figures(:batter, "a1") == (3, 0)
+}
+
+test "a turn that ends with no pitch still belongs to its batter and its pitcher" {
+  (events, pitches) = each(
+    ("intentional_walk", 0),
+    ("strike, foul, automatic_strike", 2),
+    ("ball, ball, ball, automatic_ball", 3),
+  )
+  var archive = Archive()
+  archive.add_file(game_file("1", events))
+  expect archive.figures(:batter, "a1") == (pitches, 1)
+  expect archive.figures(:pitcher, "hp") == (pitches, 1)
 }
 
 test "a file from Windows is read" {

@@ -68,6 +68,16 @@ pub fn Splits.add(edit self, credit: Credit) {
   }
 }
 
+pub fn Splits.add_all(edit self, credits: [Credit]) {
+  claim @is_sum_of(old self, credits)
+
+  for done, credit in credits {
+    invariant @is_sum_of(old self, credits[..done])
+
+    @add(credit)
+  }
+}
+
 fn Splits.record(edit self, matchup: Matchup, situation: Situation, stat: Stat) {
   claim every role: Role, player: Player, place: Situation, other: Stat {
     @tally(role, player, place, other)
@@ -91,6 +101,16 @@ spec fn Breakdown.tally(self, situation: Situation, stat: Stat) -> Int {
 spec fn Splits.tally(self, role: Role, player: Player, situation: Situation, stat: Stat) -> Int {
   breakdown = @breakdown(role, player) else return 0
   breakdown.tally(situation, stat)
+}
+
+// These splits are the earlier ones with each of the credits counted once, and nothing else.
+pub spec fn Splits.is_sum_of(self, earlier: Splits, credits: [Credit]) -> Bool {
+  every role: Role, player: Player, situation: Situation, stat: Stat {
+    @tally(role, player, situation, stat)
+      == earlier.tally(role, player, situation, stat) + credits.count(
+        credit => credit.situation == situation and is_credited(credit, role, player, stat)
+      )
+  }
 }
 
 spec fn is_credited(credit: Credit, role: Role, player: Player, stat: Stat) -> Bool {
