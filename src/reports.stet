@@ -2,6 +2,7 @@
 import unicode
 import ./baseball { Player }
 import ./games { Situation }
+import ./runners { Bases }
 import ./splits { Breakdown, Role, Splits }
 import ./stats { Line }
 
@@ -39,6 +40,14 @@ table heading(grouping: Grouping) -> Str {
 
 // "3-2 1.3" is a full count with runners on first and third.
 fn label(situation: Situation, grouping: Grouping) -> Text {
+  spec digits = ["0", "1", "2", "3"]
+  spec count_name = digits[situation.count.balls] + "-" + digits[situation.count.strikes]
+  claim result == match grouping {
+    :situation => count_name + " " + name_of(situation.bases)
+    :count => count_name
+    :bases => name_of(situation.bases)
+  }
+
   Situation { count, bases } = situation
   count_label = "{count.balls}-{count.strikes}"
   bases_label = mark(bases.first, "1") + mark(bases.second, "2") + mark(bases.third, "3")
@@ -47,6 +56,26 @@ fn label(situation: Situation, grouping: Grouping) -> Text {
     :count => count_label
     :bases => bases_label
   }
+}
+
+spec fn name_of(bases: Bases) -> Str {
+  match (bases.first, bases.second, bases.third) {
+    (false, false, false) => "..."
+    (true, false, false) => "1.."
+    (false, true, false) => ".2."
+    (false, false, true) => "..3"
+    (true, true, false) => "12."
+    (true, false, true) => "1.3"
+    (false, true, true) => ".23"
+    (true, true, true) => "123"
+  }
+}
+
+// Rows are merged by their labels, so two situations share one only if the grouping says so.
+pub proof fn labels_keep_situations_apart(a: Situation, b: Situation) {
+  claim (label(a, :situation) == label(b, :situation)) == (a == b)
+  claim (label(a, :count) == label(b, :count)) == (a.count == b.count)
+  claim (label(a, :bases) == label(b, :bases)) == (a.bases == b.bases)
 }
 
 fn mark(is_occupied: Bool, base: Str) -> Text {

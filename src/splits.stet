@@ -30,12 +30,28 @@ pub fn Breakdown.grouped<K: Key + Copy>(self, key: pure fn(Situation) -> K) -> M
     result.values().sum(line => line.count(stat)) == @total.count(stat)
   }
 
+  // Each group has the figures of the situations with its key, and of no others.
+  claim every name: K, stat: Stat {
+    (result.get(name)?.count(stat) else 0)
+      == @by_situation.entry_list()
+        .sum(entry => if key(entry.key) == name { entry.value.count(stat) } else { 0 })
+  }
+
   var groups = Map<K, Line>()
   entries = @by_situation.entry_list()
   for done, entry in entries {
     invariant every stat: Stat {
       groups.values().sum(line => line.count(stat))
         == entries[..done].sum(each_entry => each_entry.value.count(stat))
+    }
+
+    invariant every name: K, stat: Stat {
+      (groups.get(name)?.count(stat) else 0)
+        == entries[..done].sum(earlier => if key(earlier.key) == name {
+          earlier.value.count(stat)
+        } else {
+          0
+        })
     }
 
     groups.get_or_insert(key(entry.key), Line.empty()).merge(entry.value)
