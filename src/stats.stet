@@ -39,11 +39,21 @@ fn Line.sum_of(self, outcomes: [Outcome]) -> Int {
   outcomes.sum(outcome => @count(:result(outcome)))
 }
 
-pub fn Line.plate_appearances(self) -> Int { @results.sum() }
+pub fn Line.plate_appearances(self) -> Int {
+  claim result == Outcome.all.sum(outcome => @count(:result(outcome)))
+
+  @results.sum()
+}
 
 pub fn Line.hits(self) -> Int { @sum_of([:single, :double, :triple, :home_run]) }
 
 pub fn Line.at_bats(self) -> Int {
+  // The official rule says which plate appearances aren't at-bats.
+  claim result == Outcome.all.sum(outcome => match outcome {
+    :walk | :hit_by_pitch | :interference | :sacrifice_bunt | :sacrifice_fly => 0
+    else => @count(:result(outcome))
+  })
+
   @hits() + @sum_of([:strikeout, :out, :error, :fielders_choice])
 }
 
