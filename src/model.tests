@@ -2,7 +2,7 @@
 // figures with those that the library gets from the same game's file.
 import random
 import ./archives { Archive }
-import ./baseball { Outcome }
+import ./baseball { Call, Outcome }
 import ./splits { Role }
 import ./stats { Stat }
 
@@ -26,7 +26,15 @@ type Scorekeeper {
   owns_strikeout: Text? = none,
   owns_walk: Text? = none,
   substitutes: Int = 0,
+  // What has happened in a turn that a departed player had a stake in.
+  overlaps: Set<Text> = Set(),
 }
+
+// The batter starts from 0, and home is 4. `unwritten` is where he ends up if the file gives no
+// move.
+type Runner { from: Int, to: Int, unwritten: Int }
+
+const put_out = -1
 
 fn Scorekeeper.new() -> Scorekeeper {
   var keeper = Scorekeeper {}
@@ -62,38 +70,133 @@ fn Scorekeeper.start_fresh(edit self) {
   @owns_walk = none
 }
 
-fn Scorekeeper.complete(edit self, outcome: Str) {
-  @note(outcome)
-  @turns_taken[@batting()] += 1
-  @start_fresh()
-  match outcome {
-    "strikeout" | "out" => @outs += 1
-    "home_run" => @bases = [false; 3]
-    else => if @bases.find(false) is some(open) { @bases[open] = true }
+fn Scorekeeper.witness(edit self, what: Str) {
+  if @owns_strikeout is not none { @overlaps.add("{what} after a batter left") }
+  if @owns_walk is not none { @overlaps.add("{what} after a pitcher left") }
+}
+
+table base_for(outcome: Str) -> Int {
+  "strikeout" or "out" or "sacrifice_bunt" or "sacrifice_fly" => put_out
+  "double"   => 2
+  "triple"   => 3
+  "home_run" => 4
+  else       => 1
+}
+
+// Returns the batter, if his turn is over, and then the runners, with the lead runner last.
+fn Scorekeeper.runners(self, outcome: Text?) -> List<Runner> {
+  var runners = List<Runner>()
+  if outcome is some(name) {
+    runners.push(Runner { from: 0, to: base_for(name), unwritten: base_for(name) })
   }
-}
 
-// The lead runner, if there is one, is thrown out or takes a base.
-fn Scorekeeper.run(edit self, is_out: Bool) {
-  lead = @bases.find_last_where(is_held => is_held) else return
-  @file += " {lead + 1}" + if is_out { "x" } else { ["-2", "-3", "-H"][lead] }
-  @bases[lead] = false
-  if is_out { @outs += 1 } else if lead < 2 { @bases[lead + 1] = true }
-}
-
-fn Scorekeeper.pitch(edit self, call: Str, has_runner_going: Bool, is_out: Bool) {
-  @file += call
-  @note("pitch")
-  match call {
-    "ball" if @balls == 3 => @complete("walk")
-    "strike" if @strikes == 2 => @complete("strikeout")
-    "foul" => @strikes = min(@strikes + 1, 2)
-    "ball" | "strike" => {
-      if call == "ball" { @balls += 1 } else { @strikes += 1 }
-      if has_runner_going { @run(is_out) }
+  for base in 1..=3 {
+    if @bases[base - 1] {
+      runners.push(Runner { from: base, to: base, unwritten: base })
     }
-    else => @complete(call)
   }
+
+  runners
+}
+
+// Decides where everyone goes on a play. `eagerness` is the chance, in eighths, that the lead
+// runner tries for more.
+fn Scorekeeper.run(edit self, edit rng: random.Rng, outcome: Text?, eagerness: Int) {
+  var runners = @runners(outcome)
+  if outcome == "strikeout"
+      and eagerness > 0
+      and (not @bases[0] or @outs == 2)
+      and rng.below(3) == 0 {
+    runners[0].to = 1
+    @witness("uncaught third strike")
+  }
+
+  // Each runner goes far enough to make room for the one behind him.
+  var behind = 0
+  for edit runner in runners {
+    if runner.to == put_out { continue }
+    runner.to = min(max(runner.to, behind + 1), 4)
+    behind = runner.to
+    if outcome is some("walk" | "hit_by_pitch" | "interference" | "home_run") {
+      runner.unwritten = runner.to
+    }
+  }
+
+  outs = @outs + runners.count(runner => runner.to == put_out)
+  if edit runners.last() is some(lead) {
+    if outcome == "sacrifice_bunt" {
+      lead.to += 1
+    } else if outcome == "sacrifice_fly" {
+      lead.to = 4
+    } else if outs < 3 and 1 <= lead.to <= 3 and rng.below(8) < eagerness {
+      lead.to = if rng.below(2) == 0 { put_out } else { lead.to + 1 }
+      what = if lead.to != put_out {
+        "advance"
+      } else if outs == 2 {
+        "third out"
+      } else {
+        "early out"
+      }
+
+      @witness("runner's {what} {if outcome is none { "partway" } else { "on the last pitch" }}")
+    }
+  }
+
+  @write_moves(runners)
+}
+
+fn Scorekeeper.write_moves(edit self, runners: [Runner]) {
+  @bases = [false; 3]
+  for runner in runners {
+    if runner.to != runner.unwritten {
+      @file += " " + ["B", "1", "2", "3"][runner.from]
+      @file += if runner.to == put_out { "x" } else { ["-1", "-2", "-3", "-H"][runner.to - 1] }
+    }
+
+    if runner.to == put_out { @outs += 1 } else if runner.to < 4 { @bases[runner.to - 1] = true }
+  }
+}
+
+fn Scorekeeper.play(edit self, edit rng: random.Rng, call: Str) {
+  @file += call
+  is_thrown = call is not "automatic_ball" | "automatic_strike" | "intentional_walk"
+  if is_thrown { @note("pitch") }
+
+  var outcome: Text? = none
+  match call {
+    "ball" | "automatic_ball" => if @balls < 3 { @balls += 1 } else { outcome = "walk" }
+    "strike" | "automatic_strike" => if @strikes < 2 {
+      @strikes += 1
+    } else {
+      outcome = "strikeout"
+    }
+    "foul" => @strikes = min(@strikes + 1, 2)
+    "intentional_walk" => outcome = "walk"
+    else => outcome = call
+  }
+
+  if outcome is some(name) {
+    @note(name)
+    @witness("ending on {call}")
+  }
+
+  is_live = is_thrown and call is not "foul" | "hit_by_pitch"
+  @run(edit rng, outcome, if not is_live { 0 } else if outcome is none { 1 } else { 3 })
+  if outcome is not none {
+    @turns_taken[@batting()] += 1
+    @start_fresh()
+  }
+}
+
+// Returns the calls that could end the turn now, whatever the count.
+fn Scorekeeper.endings(self) -> List<Text> {
+  var calls: List<Text> = [
+    "single", "double", "triple", "home_run", "error", "hit_by_pitch", "interference",
+    "intentional_walk",
+  ]
+  if @bases.has(true) { calls.push("fielders_choice") }
+  if @bases.has(true) and @outs < 2 { calls.append(["sacrifice_bunt", "sacrifice_fly"]) }
+  calls
 }
 
 fn Scorekeeper.new_player(edit self) -> Text {
@@ -119,21 +222,21 @@ fn Scorekeeper.replace_pitcher(edit self, team: Int) {
   }
 }
 
+fn pick(edit rng: random.Rng, calls: [Text]) -> Text { calls[rng.below(calls.size)] }
+
 // Substitutions and runners' outs are far commoner here than in real games, so that they overlap.
 fn Scorekeeper.take_step(edit self, edit rng: random.Rng) {
   match rng.below(20) {
     0 | 1 => @replace_batter(@batting(), @slot())
     2 => @replace_batter(rng.below(2), rng.below(9))
     3..=5 => @replace_pitcher(rng.below(2))
-    6 => @pitch(["out", "out", "home_run", "hit_by_pitch"][rng.below(4)], false, false)
+    6 => @play(edit rng, if rng.below(3) == 0 { "out" } else { pick(edit rng, @endings()) })
     7 if @bases.has(true) => {
       @file += "runners"
-      @run(rng.below(2) == 0)
+      @run(edit rng, none, 8)
     }
-    else => {
-      call = ["ball", "ball", "ball", "strike", "foul"][rng.below(5)]
-      @pitch(call, rng.below(8) == 0, rng.below(2) == 0)
-    }
+    8 => @play(edit rng, pick(edit rng, ["automatic_ball", "automatic_strike"]))
+    else => @play(edit rng, pick(edit rng, ["ball", "ball", "ball", "strike", "foul"]))
   }
 
   @file += "\n"
@@ -167,10 +270,37 @@ fn library_figures(file: Str, players: [Text]) -> Figures {
   figures
 }
 
-test "the library agrees with a plain scorekeeper" {
-  var rng = random.new(each(0..100)), keeper = Scorekeeper()
-  starters = keeper.orders.flat_map(order => order)
+const seed_count = 400
+
+fn scored(seed: Int) -> Scorekeeper {
+  var rng = random.new(seed), keeper = Scorekeeper()
   for _ in 0..600 { keeper.take_step(edit rng) }
+  keeper
+}
+
+test "the library agrees with a plain scorekeeper" {
+  keeper = scored(each(0..seed_count))
+  starters = Scorekeeper().orders.flat_map(order => order)
   players = starters + List.filled_by(keeper.substitutes, index => "substitute{index + 1}")
   expect library_figures(keeper.file + "end\n", players) == keeper.figures
+}
+
+// Without this, a change to the scorekeeper's odds could leave a case out unnoticed.
+test "each kind of play meets each kind of interrupted turn in the scorekeeper's games" {
+  var overlaps = Set<Text>()
+  for seed in 0..seed_count { overlaps.add_all(scored(seed).overlaps) }
+
+  var plays: List<Text> = ["uncaught third strike"]
+  for call in Call.all {
+    if call != :foul { plays.push("ending on {call.name}") }
+  }
+
+  for what in ["advance", "early out", "third out"] {
+    plays.append(["runner's {what} partway", "runner's {what} on the last pitch"])
+  }
+
+  for play in plays {
+    expect overlaps.has("{play} after a batter left")
+    expect overlaps.has("{play} after a pitcher left")
+  }
 }
