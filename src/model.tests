@@ -13,12 +13,15 @@ type Figures = Map<Text, Int>
 
 // The teams are numbered 0 and 1, and so is everything that's kept for each.
 type Scorekeeper {
-  file: Text = "game g\n",
+  file: Text = "",
   figures: Figures = Map(),
   orders: List<List<Text>> = [],
   pitchers: List<Text> = [],
   turns_taken: [Int; 2] = [0, 0],
+  games: Int = 0,
   halves: Int = 0,
+  is_half_under_way: Bool = false,
+  has_automatic_runner: Bool = false,
   outs: Int = 0,
   bases: [Bool; 3] = [false; 3],
   balls: Int = 0,
@@ -38,15 +41,41 @@ const put_out = -1
 
 fn Scorekeeper.new() -> Scorekeeper {
   var keeper = Scorekeeper {}
+  keeper.write_lineups()
+  keeper
+}
+
+// Each game has the same starters, so that anything left over from the one before would show.
+fn Scorekeeper.write_lineups(edit self) {
+  @games += 1
+  @file += "game {@games}\n"
   for side in sides {
     order = List.filled_by(9, slot => "{side}{slot}")
-    keeper.file += "{side} {order.join(" ")} pitcher {order[8]}\n"
-    keeper.pitchers.push(order[8])
-    keeper.orders.push(order)
+    @file += "{side} {order.join(" ")} pitcher {order[8]}\n"
+    @pitchers.push(order[8])
+    @orders.push(order)
+  }
+}
+
+fn Scorekeeper.begin_next_game(edit self) {
+  @witness("a new game")
+  self = Scorekeeper {
+    file: @file + "end\n",
+    figures: @figures,
+    games: @games,
+    substitutes: @substitutes,
+    overlaps: @overlaps,
   }
 
-  keeper.file += "top 1\n"
-  keeper
+  @write_lineups()
+}
+
+fn Scorekeeper.begin_half(edit self, has_automatic_runner: Bool) {
+  @file += "{["top", "bottom"][@batting()]} {@halves / 2 + 1}"
+  if has_automatic_runner { @file += " runner" }
+  @is_half_under_way = true
+  @has_automatic_runner = has_automatic_runner
+  @bases[1] = has_automatic_runner
 }
 
 fn Scorekeeper.batting(self) -> Int { @halves % 2 }
@@ -178,6 +207,7 @@ fn Scorekeeper.play(edit self, edit rng: random.Rng, call: Str) {
   if outcome is some(name) {
     @note(name)
     @witness("ending on {call}")
+    if @has_automatic_runner { @witness("an automatic runner's half") }
   }
 
   is_live = is_thrown and call is not "foul" | "hit_by_pitch"
@@ -230,6 +260,7 @@ fn Scorekeeper.take_step(edit self, edit rng: random.Rng) {
     0 | 1 => @replace_batter(@batting(), @slot())
     2 => @replace_batter(rng.below(2), rng.below(9))
     3..=5 => @replace_pitcher(rng.below(2))
+    _ if not @is_half_under_way => @begin_half(rng.below(4) == 0)
     6 => @play(edit rng, if rng.below(3) == 0 { "out" } else { pick(edit rng, @endings()) })
     7 if @bases.has(true) => {
       @file += "runners"
@@ -245,8 +276,10 @@ fn Scorekeeper.take_step(edit self, edit rng: random.Rng) {
     @outs = 0
     @bases = [false; 3]
     @start_fresh()
-    @file += "{["top", "bottom"][@batting()]} {@halves / 2 + 1}\n"
+    @is_half_under_way = false
   }
+
+  if rng.below(300) == 0 { @begin_next_game() }
 }
 
 fn library_figures(file: Str, players: [Text]) -> Figures {
@@ -290,7 +323,7 @@ test "each kind of play meets each kind of interrupted turn in the scorekeeper's
   var overlaps = Set<Text>()
   for seed in 0..seed_count { overlaps.add_all(scored(seed).overlaps) }
 
-  var plays: List<Text> = ["uncaught third strike"]
+  var plays: List<Text> = ["uncaught third strike", "an automatic runner's half", "a new game"]
   for call in Call.all {
     if call != :foul { plays.push("ending on {call.name}") }
   }
