@@ -99,3 +99,16 @@ test "each failure has a message and an exit code, and prints no statistics" wit
     expect run_command("ben").exit_code == 2
   })
 }
+
+test "a bad line in a later file is reported with its reason, and nothing is printed"
+    with scenarios {
+  (contents, reason) = each(
+    ("game", "1: expected: game ID"),
+    ("game g\naway a a c d e f g h i pitcher p", "2: a batting order names a player twice"),
+    ("game g", "1: the game under way has no end line"),
+  )
+  with_tool(() => {
+    write_file("bad.game", contents)
+    expect run_command("ben short.game bad.game") == failure(1, "bad.game:{reason}")
+  })
+}

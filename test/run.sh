@@ -31,3 +31,9 @@ code=0
 test "$code" = 1
 test ! -s out
 echo "splits: damaged:447120: no half-inning is under way" | diff - err
+
+# Output that can't be written is reported.
+code=0
+"$PROGRAM" hp season > /dev/full 2> err || code=$?
+test "$code" = 3
+grep -q '^splits: the output is incomplete: ' err
