@@ -21,6 +21,9 @@ fn report_error(exit_code: u8, message: Str) -> u8 {
 }
 
 fn main() -> u8 {
+  // No statistics are printed once a file has been refused, or couldn't be read.
+  claim before io.with_stdout(_) { io.read never failed and Archive.add_file never failed }
+
   options = cli.read<Options>("splits") catch e { return cli.report(e) }
   var archive = Archive()
   for file in options.files {

@@ -24,6 +24,10 @@ Bases  Pitches     PA     AB  H  2B  3B  HR  BB  HBP     SO   AVG   OBP   SLG
 Total   196830  65610  65610  0   0   0   0   0    0  65610  .000  .000  .000
 END
 
+# The figures are the same when each game, of 184 lines, is in a file of its own.
+split -a 3 -l 184 season game-
+"$PROGRAM" hp game-* --by bases | diff out -
+
 # A fourth out in the last game is refused, and nothing is printed.
 sed '$s/end/out/' season > damaged
 code=0
