@@ -42,7 +42,7 @@ A file holds any number of games, with one entry on each line, as in [examples/s
 
 ## The library
 
-`Game.apply` takes one event and returns who is credited with it, or fails with an `Impossible`. `Splits.add` adds up those credits. To do both for a file's contents, call `Archive.add_file` and read `Archive.splits`. From a module in src/:
+`Game.apply` takes one event and returns who is credited with it, or fails with an `Impossible`. `Splits.add` or `Splits.add_all` adds up those credits. To do both for a file's contents, call `Archive.add_file` and read `Archive.splits`. From a module in src/:
 
 ```stet
 import ./games { Event, Game, Half }
@@ -75,14 +75,35 @@ fn main() {
 
 ## What's proved
 
-For any event that `Game.apply` accepts, and any credit that's given to `Splits.add`:
-- A completed turn adds one result for one batter and one pitcher, in the situation before its last pitch. A pitch adds one for the batter who saw it and the pitcher who threw it. No other figure changes.
-- A strikeout goes to the first batter who left that turn with two strikes, and a walk to the first pitcher who left it with at least two balls and more balls than strikes. Every other result goes to the players who finished the turn.
-- When a half-inning ends partway through a turn, no plate appearance is recorded, the batting order doesn't move, and the count and the departed players are forgotten.
-- For pitches and for each kind of result, a player's situations add up to his total, and still do when the command merges them by count or by bases.
+The proofs cover every call that returns or fails. They don't rule out a panic.
 
-It's also proved that an event that `Game.apply` refuses leaves the game as it was.
+**A game** (`Game.new` and `Game.apply`)
+- Lineups and events are accepted exactly when the rules here and in [NOTES.md](NOTES.md) allow them, and a refused event leaves the game as it was. Nobody plays for both teams at once, or comes back for a team that he has left.
+- A completed turn gives one result to one batter and one pitcher, in the situation before its last pitch. Each call but an automatic one or an intentional walk gives a pitch to the batter who saw it and the pitcher who threw it.
+- A strikeout goes to the first batter who left that turn with two strikes, and a walk to the first pitcher who left it with at least two balls and more balls than strikes. Every other result goes to the players who finished the turn.
+- Runners end up where their moves or the result put them, and none vanishes or appears. On a foul, a hit batter or a call with no pitch, only forced runners move.
+- The third out, and nothing else, ends a half-inning, and the other side bats next.
+- If that out comes partway through a turn, its pitches count and no plate appearance is recorded. Whatever happens in between, that place in the order leads off the team's next inning, at 0-0 and with no departed player to be charged.
+
+**The totals** (`Splits` and `Archive.add_file`)
+- A credit adds its pitch and its result once each for their batter and pitcher, and changes no other figure.
+- A file adds each credit of each game that reaches its `end` before any bad line, and nothing else. A game ID that has been counted is refused, and a file of whole games with no bad line is accepted. This proof starts from the parser's answer for each line.
+- For pitches and for each kind of result, a player's situations add up to his total.
+- PA is the number of results, and AB leaves out just those that the official rule does.
+
+**The command**
+- Each row's label names its count, its bases or both, and two situations are merged only if they agree in those. A merged row has the sum of its situations, and the rows add up to the total. That's proved for the command's three groupings, and not for other keys that a caller gives `Breakdown.grouped`. It stops before the figures are put in the table.
+- No statistics are printed once a file has been refused or couldn't be read.
 
 ## What's only tested
 
-Which events are accepted or refused, which calls count as pitches, where the runners end up and when the third out comes, which situations are merged into a row, reading files and passing their credits on, the figures that are worked out from the results (PA, AB, H and the rates), and the printed table. The tests compare random games with an independent scorekeeper, and run a season of 2,430 games through the command. A count that overflowed 64 bits would be caught at run time.
+- Parsing a line, and dropping a byte-order mark or the last line's ending.
+- Which reason and which line number are given for a refusal.
+- H and the rates, which figure goes in which cell, and the order and layout of the rows.
+- That the command reads every file and shows the player and the grouping that were asked for, and its exit codes.
+
+The tests also compare random games with an independent scorekeeper, and check that each way of ending a turn there meets both a departed batter and a departed pitcher. A script runs a season of 2,430 games through the built command.
+
+## What's checked at run time
+
+A count that overflowed 64 bits would stop the program, as would a rate too large to write.
