@@ -92,14 +92,16 @@ The proofs cover every call that returns or fails. They don't rule out a panic.
 - PA is the number of results, and AB leaves out just those that the official rule does.
 
 **The command**
-- Each row's label names its count, its bases or both, and two situations are merged only if they agree in those. A merged row has the sum of its situations, and the rows add up to the total. That's proved for the command's three groupings, and not for other keys that a caller gives `Breakdown.grouped`. It stops before the figures are put in the table.
+- A situation's label names its count, its bases or both, and two situations share a label only if they agree in those.
+- `Breakdown.grouped` gives each group the sum of its own situations, and the groups add up to the total. That's proved for the keys that the command passes, and not for others that a caller might.
 - No statistics are printed once a file has been refused or couldn't be read.
 
 ## What's only tested
 
 - Parsing a line, and dropping a byte-order mark or the last line's ending.
 - Which reason and which line number are given for a refusal.
-- H and the rates, which figure goes in which cell, and the order and layout of the rows.
+- H and the rates.
+- Building the table: that its rows are grouped by their labels, which figure goes in which cell, and the order and layout.
 - That the command reads every file and shows the player and the grouping that were asked for, and its exit codes.
 
 The tests also compare random games with an independent scorekeeper, and check that each way of ending a turn there meets both a departed batter and a departed pitcher. A script runs a season of 2,430 games through the built command.
