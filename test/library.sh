@@ -1,0 +1,35 @@
+#!/bin/sh
+# Adds the library to a new project, as an analyst would, and calls it from there.
+set -eu
+
+library=$(cd "$(dirname "$0")/.." && pwd)
+scratch=$(mktemp -d)
+trap 'rm -rf "$scratch"' EXIT
+cd "$scratch"
+stet new analysis tool empty
+cd analysis
+stet add "$library" club/splits
+
+cp "$library/examples/short.game" src/
+cat > src/main.stet <<'END'
+import club/splits { Archive }
+
+const short_game: [u8] = embed "short.game"
+
+fn main() {
+  var archive = Archive()
+  for _ in 0..2 {
+    archive.add_file(short_game) catch bad {
+      Console.print("line {bad.line_number}: {bad.problem.message()}")
+    }
+  }
+
+  ben = archive.splits.breakdown(:batter, "ben") else panic("ben batted")
+  Console.print("strikeouts: {ben.total.count(:result(:strikeout))}")
+}
+END
+stet run > "$scratch/out"
+diff - "$scratch/out" <<'END'
+line 2: a game with this ID has already been counted
+strikeouts: 1
+END
