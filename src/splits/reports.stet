@@ -1,10 +1,6 @@
 // Lays out a player's breakdown as a table.
+import splits { Bases, Breakdown, Line, Player, Role, Situation, Splits }
 import unicode
-import ./baseball { Player }
-import ./games { Situation }
-import ./runners { Bases }
-import ./splits { Breakdown, Role, Splits }
-import ./stats { Line }
 
 pub type Grouping = situation | count | bases
 

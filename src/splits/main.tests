@@ -1,7 +1,7 @@
 // These tests run the real main on a simulated machine.
 import server/scenarios { CommandResult, run_command, write_file }
 
-const short_game: [u8] = embed "../examples/short.game"
+const short_game: [u8] = embed "../../examples/short.game"
 
 fn with_tool(scene: fn()) {
   scenarios.run(main, autostart: false, files: [("short.game", short_game)], scene)

@@ -1,8 +1,8 @@
 // splits PLAYER FILE... [--by situation|count|bases]
 import cli
 import io
+import splits { Archive }
 import system
-import ./archives { Archive }
 import ./reports { Grouping }
 
 // Replays game files, and prints a player's statistics by count and base situation.

@@ -1,5 +1,4 @@
-import ./baseball { Count, Matchup, Outcome }
-import ./games { Appearance, Credit }
+import splits { Appearance, Count, Credit, Matchup, Outcome }
 
 const matchup = Matchup { batter: "b", pitcher: "p" }
 
