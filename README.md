@@ -4,7 +4,7 @@ A library that replays baseball pitches, runner moves and substitutions into sta
 
 ## The command
 
-    stet build -o tmp/splits
+    stet build src/splits/main.stet -o tmp/splits
     tmp/splits ben examples/short.game
 
 ```text
@@ -42,12 +42,12 @@ A file holds any number of games, with one entry on each line, as in [examples/s
 
 ## The library
 
-`Game.apply` takes one event and returns who is credited with it, or fails with an `Impossible`. `Splits.add` or `Splits.add_all` adds up those credits. To do both for a file's contents, call `Archive.add_file` and read `Archive.splits`. From a module in src/:
+To use it in your own project, run `stet add DIR club/splits` there, where DIR is this folder and `club` is any scope that you like. [splits.stet](splits.stet) lists the types.
+
+`Game.apply` takes one event and returns who is credited with it, or fails with an `Impossible`. `Splits.add` or `Splits.add_all` adds up those credits. To do both for a file's contents, call `Archive.add_file` and read `Archive.splits`.
 
 ```stet
-import ./games { Event, Game, Half }
-import ./splits { Splits }
-import ./teams { Lineup }
+import club/splits { Event, Game, Half, Lineup, Splits }
 
 fn main() {
   var totals = Splits(), game = Game(
@@ -104,7 +104,7 @@ The proofs cover every call that returns or fails. They don't rule out a panic.
 - Building the table: that its rows are grouped by their labels, which figure goes in which cell, and the order and layout.
 - That the command reads every file and shows the player and the grouping that were asked for, and its exit codes.
 
-The tests also compare random games with an independent scorekeeper, and check that each way of ending a turn there meets both a departed batter and a departed pitcher. A script runs a season of 2,430 games through the built command.
+The tests also compare random games with an independent scorekeeper, and check that each way of ending a turn there meets both a departed batter and a departed pitcher. A script runs a season of 2,430 games through the built command, and another calls the library from a new project.
 
 ## What's checked at run time
 

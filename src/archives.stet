@@ -45,7 +45,7 @@ type Stage =
   | playing(id: Text, game: Game, credits: List<Credit>)
 
 // Stops at the first bad line. The games that ended before that line stay counted.
-pub fn Archive.add_file(edit self, contents: [u8]) {
+pub fn Archive.add_file(edit self, contents: [u8]) fails BadLine {
   spec lines = without_framing(contents).parts('\n')
   spec whole = replayed(old @game_ids, lines)
 

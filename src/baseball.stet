@@ -61,7 +61,7 @@ pub fn Call.is_ball_dead(self) -> Bool {
 
 pub type Progress = continues(Count) | ends(Outcome)
 
-pub fn Count.after(self, call: Call) -> Progress {
+internal fn Count.after(self, call: Call) -> Progress {
   spec is_ball = call is :ball | :automatic_ball
   spec is_strike = call is :strike | :automatic_strike
   claim (result == :ends(:walk)) == (call == :intentional_walk or (is_ball and @balls == 3))

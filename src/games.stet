@@ -44,7 +44,7 @@ pub type Game {
   claim not @home.is_playing(@away.pitcher)
     and every player in @away.order { not @home.is_playing(player) }
 
-pub fn Game.new(away: Lineup, home: Lineup) -> Game {
+pub fn Game.new(away: Lineup, home: Lineup) -> Game fails Impossible {
   claim succeeds == (away.has_no_repeats() and home.has_no_repeats() and are_apart(away, home))
   claim if succeeds {
     result.field is none and result.half == Half { inning: 1, batting: :away }
@@ -95,7 +95,7 @@ pub fn Game.matchup(self) -> Matchup {
 }
 
 // Only a play gives a credit.
-pub fn Game.apply(edit self, event: Event) -> Credit? {
+pub fn Game.apply(edit self, event: Event) -> Credit? fails Impossible {
   claim succeeds == is_possible(old self, event)
   claim if fails { identical(self, old self) }
   claim if succeeds { is_right_credit(old self, event, result) }

@@ -29,7 +29,12 @@ pub data Field { bases: Bases = Bases {}, outs: Outs = 0 }
 
 // Returns the field after a play, or none if the play made the third out. `outcome` is none if the
 // batter's turn goes on. Anyone without a move goes where the outcome puts him, or else stays.
-pub fn Field.after(self, outcome: Outcome?, moves: [Move], is_ball_dead: Bool = false) -> Field? {
+internal fn Field.after(
+  self,
+  outcome: Outcome?,
+  moves: [Move],
+  is_ball_dead: Bool = false,
+) -> Field? {
   claim succeeds == @allows(outcome, moves, is_ball_dead)
   claim if succeeds { @leads_to(outcome, moves, result) }
   claim if succeeds and result is some(field) { field.outs >= @outs }

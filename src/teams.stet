@@ -17,7 +17,7 @@ pub type Team {
 }
   claim every slot in 0..order_size { not @order[..slot].has(@order[slot]) }
 
-pub fn Team.new(lineup: Lineup) -> Team {
+internal fn Team.new(lineup: Lineup) -> Team {
   claim succeeds == lineup.has_no_repeats()
 
   if any slot in 0..order_size { lineup.order[..slot].has(lineup.order[slot]) } {
@@ -36,10 +36,10 @@ pub fn Team.is_playing(self, player: Str) -> Bool {
   @pitcher == player or @order.any(batter => batter == player)
 }
 
-pub fn Team.call_next_batter(edit self) { @due_up = (@due_up + 1) % order_size }
+internal fn Team.call_next_batter(edit self) { @due_up = (@due_up + 1) % order_size }
 
 // Covers pinch hitters, pinch runners and fielders, since each takes a place in the order.
-pub fn Team.substitute(edit self, leaving: Player, entering: Player) {
+internal fn Team.substitute(edit self, leaving: Player, entering: Player) {
   claim succeeds == (old self).allows_substitution(leaving, entering)
   claim if fails { identical(self, old self) }
 
@@ -50,7 +50,7 @@ pub fn Team.substitute(edit self, leaving: Player, entering: Player) {
   @replaced.add(leaving)
 }
 
-pub fn Team.change_pitcher(edit self, entering: Player) {
+internal fn Team.change_pitcher(edit self, entering: Player) {
   claim succeeds == (old self).allows_pitcher(entering)
   claim if fails { identical(self, old self) }
 

@@ -2,7 +2,7 @@
 # Adds the library to a new project, as an analyst would, and calls it from there.
 set -eu
 
-library=$(cd "$(dirname "$0")/.." && pwd)
+library=$PWD
 scratch=$(mktemp -d)
 trap 'rm -rf "$scratch"' EXIT
 cd "$scratch"
@@ -32,4 +32,12 @@ stet run > "$scratch/out"
 diff - "$scratch/out" <<'END'
 line 2: a game with this ID has already been counted
 strikeouts: 1
+END
+
+# The example in README.md runs as it's written.
+sed -n '/^```stet$/,/^```$/p' "$library/README.md" | sed '/^```/d' > src/main.stet
+stet run > "$scratch/out"
+diff - "$scratch/out" <<'END'
+0-0: 0 for 0
+1-0: 1 for 1
 END

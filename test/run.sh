@@ -1,6 +1,10 @@
 #!/bin/sh
-# Runs the built program, $PROGRAM, on a season's worth of games. It starts in an empty folder.
+# Runs the built program, $PROGRAM, on a season's worth of games.
 set -eu
+
+scratch=$(mktemp -d)
+trap 'rm -rf "$scratch"' EXIT
+cd "$scratch"
 
 # In each half-inning, three batters strike out on three pitches each.
 awk 'BEGIN {
