@@ -45,6 +45,12 @@ test "a file from Windows is read" {
   expect archive.figures(:batter, "a1") == (1, 1)
 }
 
+test "a file whose lines end in CR isn't taken for one long comment" {
+  var archive = Archive()
+  contents = ("# Opening day\n" + game_file("1", "single")).replace("\n", "\r")
+  expect archive.add_file(contents) fails BadLine { line_number: 1, .. }
+}
+
 test "a bad game adds nothing, and can be added once it's mended" {
   var archive = Archive()
   expect archive.add_file(game_file("1", "out") + game_file("2", "single, single")) fails BadLine {
