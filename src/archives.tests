@@ -51,6 +51,28 @@ test "a file whose lines end in CR isn't taken for one long comment" {
   expect archive.add_file(contents) fails BadLine { line_number: 1, .. }
 }
 
+// What a person sees on a line of its own mustn't vanish into the comment or the name before it.
+test "a line break either starts the next entry, or is refused on its line" {
+  events = "single, sub away a2 x, ball, pitcher home y, strike, runners 1-2, out"
+  lines = ("# Opening day\n" + game_file("1", events) + game_file("2", "out")).lines()
+  line_number = each(1..lines.size)
+  comment: Str = each("", " # a note")
+
+  // These are all of Unicode's line breaks.
+  line_break: Str = each("\n", "\r\n", "\r", "\u{b}", "\u{c}", "\u{85}", "\u{2028}", "\u{2029}")
+  contents =
+    lines[..line_number].join("\n") + comment + line_break + lines[line_number..].join("\n")
+
+  var archive = Archive(), plain = Archive()
+  if line_break is "\n" | "\r\n" {
+    archive.add_file(contents)
+    plain.add_file(lines.join("\n"))
+    expect archive.splits == plain.splits
+  } else {
+    expect archive.add_file(contents) fails BadLine { line_number, .. }
+  }
+}
+
 test "a bad game adds nothing, and can be added once it's mended" {
   var archive = Archive()
   expect archive.add_file(game_file("1", "out") + game_file("2", "single, single")) fails BadLine {
