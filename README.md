@@ -22,7 +22,7 @@ Name as many files as you like. `--by count` and `--by bases` merge the rows. Th
 
 ## Game files
 
-A file holds any number of games, with one entry on each line, as in [examples/short.game](examples/short.game). A name or an ID is one word, and `#` starts a comment.
+A file holds any number of games, with one entry on each line, as in [examples/short.game](examples/short.game). A name or an ID is one word, and `#` starts a comment. Lines end in LF or CR LF, and any other line break within a line is refused.
 
 | Line | Meaning |
 |-|-|

@@ -8,6 +8,7 @@ pub type Entry = game(id: Text) | lineup(Side, Lineup) | event(Event) | end
 
 pub table Malformed | message: Str {
   not_utf8          | "the line isn't UTF-8"
+  line_break        | "lines have to end in LF or CR LF, and this one has another kind of line break"
   unknown_word      | "expected a call such as ball, or game, away, home, top, bottom, runners, sub, pitcher or end"
   game              | "expected: game ID"
   lineup            | "expected: away|home, nine batters, and then pitcher NAME"
@@ -18,8 +19,12 @@ pub table Malformed | message: Str {
   end               | "expected nothing after end"
 }
 
+// An editor may start a new line at any of these. A comment or a name would swallow what follows.
+const other_line_breaks: List<Text> = ["\r", "\u{b}", "\u{c}", "\u{85}", "\u{2028}", "\u{2029}"]
+
 // Returns none for a line that's blank or only a comment.
 pub fn parse_line(line: [u8]) -> Entry? {
+  if has_other_line_break(line.trim()) { fail Malformed.line_break }
   text = line.cut('#').0.utf8() else fail Malformed.not_utf8
   words = text.words().list()
   keyword = try words.first()
@@ -31,6 +36,12 @@ pub fn parse_line(line: [u8]) -> Entry? {
     "end" => if operands.is_empty() { :end } else { fail Malformed.end }
     else => :event(parse_event(keyword, operands))
   }
+}
+
+fn has_other_line_break(line: [u8]) -> Bool {
+  // Nearly every line is printable ASCII, which is quicker to see.
+  if line.all(byte => byte is ' '..='~') { return false }
+  other_line_breaks.any(line_break => line.contains(line_break))
 }
 
 fn parse_event(keyword: Str, operands: [Str]) -> Event {

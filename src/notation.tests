@@ -31,6 +31,7 @@ test "every play is read back as it's written" (call: Call, moves: List<Move>) {
 
 test "a malformed line says what was expected" {
   expect parse_line([0xff]) fails :not_utf8
+  expect parse_line(each("ball\rball", "# a note\rball")) fails :line_break
   expect parse_line(each("walk", "Ball")) fails :unknown_word
   expect parse_line(each("game", "game a b")) fails :game
   expect parse_line(
