@@ -94,7 +94,7 @@ The proofs cover every call that returns or fails. They don't rule out a panic.
 **The command**
 - A situation's label names its count, its bases or both, and two situations share a label only if they agree in those.
 - `Breakdown.grouped` gives each group the sum of its own situations, and the groups add up to the total. That's proved for the keys that the command passes, and not for others that a caller might.
-- No statistics are printed once a file has been refused or couldn't be read.
+- If any file is refused or can't be read, no statistics are printed, even for the files before it.
 
 ## What's only tested
 

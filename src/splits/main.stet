@@ -21,8 +21,10 @@ fn report_error(exit_code: u8, message: Str) -> u8 {
 }
 
 fn main() -> u8 {
-  // No statistics are printed once a file has been refused, or couldn't be read.
+  // If any file is refused or can't be read, no statistics are printed, after that or before it.
   claim before io.with_stdout(_) { io.read never failed and Archive.add_file never failed }
+  claim if io.read failed or Archive.add_file failed { io.with_stdout never called }
+  claim never uses Stdout except [io.with_stdout, cli.read, cli.report]
 
   options = cli.read<Options>("splits") catch e { return cli.report(e) }
   var archive = Archive()
