@@ -4,6 +4,11 @@
 - **Who is charged when several players leave one turn?** The first batter who left with two strikes takes a strikeout, and the first pitcher who left with at least two balls and more balls than strikes takes a walk, whatever the count did afterward.
 - **Which situation does a result belong to?** The count and the bases just before the pitch that ended the turn. That holds for a player who had already left, too, so a batter who left at 0-2 can have a strikeout at 3-2.
 - **Whose are the pitches of an interrupted turn?** Each stays with the batter who saw it and the pitcher who threw it, even when the result goes to someone else.
+- **Should a pitcher who is replaced in the order have to stop pitching?** He goes on until a `pitcher` line, as a two-way player may. So if that line is forgotten after a pinch hitter, his reliever's figures go to him without a warning. Refusing that would need a way to mark two-way players.
+- **When are two names the same player?** Only when their bytes match. `Ben` and `ben` are two players, and so are names that differ by a no-break space or by how an accent is encoded. A `#` starts a comment even inside a word, so `pitcher home smith#45` credits `smith`. A roster would catch all of these.
+- **Should a file with no games be refused?** It's accepted, and adds nothing. So a file that was emptied, or cut short between games, isn't noticed.
+- **Should the library take a file all or nothing?** The games before a bad line stay counted. So the same `Archive` refuses the mended file, for repeating them, and the caller has to start from a new one or from a copy.
+- **How far should the scorer be trusted?** A hit, a sacrifice or interference counts as written, even where the official rules would take it away because a runner is out, as in `home_run 1x` with two outs. An automatic runner may start any inning. The score isn't kept, so a game isn't checked for ending too early or too late.
 
 ## Rules that must always hold
 1. Every completed turn belongs to exactly one batter and one pitcher.
@@ -19,14 +24,13 @@
 - A third out on ball four doesn't undo the walk, since that turn was completed.
 - If a batter is replaced and a runner then makes the third out, the substitute leads off next inning, and the first batter can't be charged any more.
 - A game may end at any point. An unfinished turn's pitches count, and it records no plate appearance.
-- The score isn't kept, so a game isn't checked for ending too early or too late.
 - A game ID that has already been counted is refused, so that no game counts twice.
-- A game with a bad line or no `end` adds nothing. In the library, the games before it stay counted. The command stops, and prints no statistics.
+- A game with a bad line or no `end` adds nothing. The command stops, and prints no statistics.
 - A batting order has nine different players. Batting out of order can't be written.
 - A player who has left can't come back for that team, but a pitcher who stays in the order may pitch again. To move a pitcher into the order, write the `sub` before the `pitcher` line.
-- A pitcher who is replaced in the order goes on pitching until a `pitcher` line, as a two-way player may.
 - Nobody plays for both teams at once.
-- Runners can't share a base, pass each other or go back. Sharing and passing aren't checked on a play that makes the third out. A fourth out is refused.
+- Runners can't share a base, pass each other or go back. Sharing and passing aren't checked on a play that makes the third out. A fourth out is refused, so a force on a runner for the third out is written as `fielders_choice 1x`, and not `out 1x`.
+- Nobody stops short of the base that the result gives him, and the batter can't run on an `out` or be put out on a `home_run`.
 - On a foul, a hit batter or a call with no pitch, only forced runners move.
 - The batter can run on a third strike only if first base is open or two are out.
 - A sacrifice needs fewer than two outs, and a runner who advances on the bunt or scores on the fly. A fielder's choice needs a runner on base.

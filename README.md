@@ -98,7 +98,7 @@ The proofs cover every call that returns or fails. They don't rule out a panic.
 
 ## What's only tested
 
-- Parsing a line, and dropping a byte-order mark or the last line's ending.
+- Parsing a line, refusing other line breaks, and dropping a byte-order mark or the last line's ending.
 - Which reason and which line number are given for a refusal.
 - H and the rates.
 - Building the table: that its rows are grouped by their labels, which figure goes in which cell, and the order and layout.
