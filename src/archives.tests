@@ -1,3 +1,8 @@
+import ./baseball { Count }
+import ./games { Situation }
+import ./runners { Bases }
+import ./stats { Line }
+
 const lineups =
   "away a1 a2 a3 a4 a5 a6 a7 a8 a9 pitcher ap\nhome h1 h2 h3 h4 h5 h6 h7 h8 h9 pitcher hp"
 
@@ -106,4 +111,76 @@ test "a damaged file is read or refused, without a panic" (position: u16, new_by
   index = Int(position) % contents.size
   if new_byte is some(byte) { contents[index] = byte } else { contents.truncate(index) }
   archive.add_file(contents) catch e { expect 1 <= e.line_number <= contents.split('\n').count() }
+}
+
+// Both pitchers bat, and jon leads off. The first of the events is on line 5.
+fn pitchers_bat(id: Str, events: Str) -> Text {
+  """
+    game {id}
+    away jon ben cal dan eli fox gus hal ian pitcher jon
+    home kit lee max ned oli pat ray sam vic pitcher vic
+    top 1
+    {events.replace(", ", "\n")}
+    end
+
+    """
+}
+
+fn archive_of(contents: Str) -> Archive {
+  var archive = Archive()
+  archive.add_file(contents)
+  archive
+}
+
+fn Archive.total(self, role: Role, player: Str) -> Line {
+  (@splits.breakdown(role, player) else panic("he has statistics")).total
+}
+
+const jon_is_pinch_hit_for = "sub away jon wes, out, out, out, bottom 1"
+
+test "after a pinch hitter for the pitcher, a call is refused, but the game may end" {
+  call: Str = each("home_run", "intentional_walk")
+  expect archive_of(pitchers_bat("g1", "{jon_is_pinch_hit_for}, {call}")) fails BadLine {
+    line_number: 10,
+    ..,
+  }
+
+  expect archive_of(pitchers_bat("g1", jon_is_pinch_hit_for)).figures(:batter, "wes") == (1, 1)
+}
+
+test "the pitcher line after a pinch hitter may name a reliever or the same man" {
+  (pitcher, other): (Str, Str) = each(("zed", "jon"), ("jon", "zed"))
+  archive =
+    archive_of(pitchers_bat("g1", "{jon_is_pinch_hit_for}, pitcher away {pitcher}, home_run"))
+  expect archive.figures(:pitcher, pitcher) == (1, 1)
+  expect archive.total(:pitcher, pitcher).count(:result(:home_run)) == 1
+  expect archive.figures(each(Role.all), other) is none
+}
+
+test "a pitcher who stays on can't be named twice, or bat again" {
+  (line, reason): (Str, Impossible) =
+    each(("pitcher away jon", :already_playing), ("sub away wes jon", :cannot_return))
+  contents = pitchers_bat("g1", "{jon_is_pinch_hit_for}, pitcher away jon, {line}, home_run")
+  expect archive_of(contents) fails BadLine { line_number: 11, problem: :impossible(reason) }
+}
+
+test "a pitcher who stays on at 2-0 hasn't left, so a later walk can be his reliever's" {
+  stays_on = "ball, ball, sub home vic tom, pitcher home vic"
+  archive =
+    archive_of(pitchers_bat("g1", "{stays_on}, strike, strike, pitcher home zed, ball, ball"))
+  expect archive.figures(:pitcher, "vic") == (4, 0)
+  expect archive.figures(:pitcher, "zed") == (2, 1)
+  full_count = Situation { count: Count { balls: 3, strikes: 2 }, bases: Bases {} }
+  expect archive.splits.breakdown(:pitcher, "zed")?.by_situation
+      .get(full_count)
+      ?.count(:result(:walk))
+    == 1
+}
+
+test "a pitcher who leaves the order and the mound at 2-0 keeps the walk, whichever line is first" {
+  lines: Str = each("sub home vic tom, pitcher home zed", "pitcher home zed, sub home vic tom")
+  archive = archive_of(pitchers_bat("g1", "ball, ball, {lines}, ball, ball"))
+  expect archive.figures(:pitcher, "vic") == (2, 1)
+  expect archive.total(:pitcher, "vic").count(:result(:walk)) == 1
+  expect archive.figures(:pitcher, "zed") == (2, 0)
 }

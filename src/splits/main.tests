@@ -112,3 +112,29 @@ test "a bad line in a later file is reported with its reason, and nothing is pri
     expect run_command("ben short.game bad.game") == failure(1, "bad.game:{reason}")
   })
 }
+
+test "a forgotten pitcher line is reported, and nothing is printed" with scenarios {
+  call: Str = each("home_run", "intentional_walk")
+  with_tool(() => {
+    write_file(
+      "forgot.game",
+      """
+        game g1
+        away jon ben cal dan eli fox gus hal ian pitcher jon
+        home kit lee max ned oli pat ray sam vic pitcher vic
+        top 1
+        sub away jon wes
+        out
+        out
+        out
+        bottom 1
+        {call}
+        end
+        """,
+    )
+    expect run_command("jon forgot.game") == failure(
+      1,
+      "forgot.game:10: a pitcher line is needed, since the pitcher was taken out of the order",
+    )
+  })
+}
