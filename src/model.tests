@@ -1,7 +1,7 @@
 // Plays random games with a plain scorekeeper that's written from the spec, and compares its
 // figures with those that the library gets from the same game's file.
 import random
-import ./archives { Archive }
+import ./archives { Archive, BadLine }
 import ./baseball { Call, Outcome }
 import ./splits { Role }
 import ./stats { Stat }
@@ -17,6 +17,7 @@ type Scorekeeper {
   figures: Figures = Map(),
   orders: List<List<Text>> = [],
   pitchers: List<Text> = [],
+  owes_pitcher_line: [Bool; 2] = [false; 2],
   turns_taken: [Int; 2] = [0, 0],
   games: Int = 0,
   halves: Int = 0,
@@ -31,6 +32,8 @@ type Scorekeeper {
   substitutes: Int = 0,
   // What has happened in a turn that a departed player had a stake in.
   overlaps: Set<Text> = Set(),
+  // The file's size at each point where a call was due, and had to wait for a pitcher line.
+  held_up_at: List<Int> = [],
 }
 
 // The batter starts from 0, and home is 4. `unwritten` is where he ends up if the file gives no
@@ -65,6 +68,7 @@ fn Scorekeeper.begin_next_game(edit self) {
     games: @games,
     substitutes: @substitutes,
     overlaps: @overlaps,
+    held_up_at: @held_up_at,
   }
 
   @write_lineups()
@@ -187,6 +191,13 @@ fn Scorekeeper.write_moves(edit self, runners: [Runner]) {
 }
 
 fn Scorekeeper.play(edit self, edit rng: random.Rng, call: Str) {
+  fielding = 1 - @batting()
+  if @owes_pitcher_line[fielding] {
+    @held_up_at.push(@file.size)
+    @name_pitcher(edit rng, fielding)
+    @file += "\n"
+  }
+
   @file += call
   is_thrown = call is not "automatic_ball" | "automatic_strike" | "intentional_walk"
   if is_thrown { @note("pitch") }
@@ -238,13 +249,24 @@ fn Scorekeeper.replace_batter(edit self, team: Int, slot: Int) {
   entering = @new_player()
   leaving = replace(edit @orders[team][slot], entering)
   @file += "sub {sides[team]} {leaving} {entering}"
+  if leaving == @pitchers[team] { @owes_pitcher_line[team] = true }
   if team == @batting() and slot == @slot() and @strikes == 2 and @owns_strikeout is none {
     @owns_strikeout = leaving
   }
 }
 
-fn Scorekeeper.replace_pitcher(edit self, team: Int) {
-  entering = @new_player()
+// The line may name a new player, one from the order, or the same man if he has just left the
+// order.
+fn Scorekeeper.name_pitcher(edit self, edit rng: random.Rng, team: Int) {
+  was_owed = replace(edit @owes_pitcher_line[team], false)
+  if was_owed and rng.below(2) == 0 {
+    @file += "pitcher {sides[team]} {@pitchers[team]}"
+    @witness("a pitcher staying on")
+    return
+  }
+
+  fielder = pick(edit rng, @orders[team])
+  entering = if fielder != @pitchers[team] and rng.below(2) == 0 { fielder } else { @new_player() }
   leaving = replace(edit @pitchers[team], entering)
   @file += "pitcher {sides[team]} {entering}"
   if team != @batting() and @balls >= 2 and @balls > @strikes and @owns_walk is none {
@@ -252,14 +274,14 @@ fn Scorekeeper.replace_pitcher(edit self, team: Int) {
   }
 }
 
-fn pick(edit rng: random.Rng, calls: [Text]) -> Text { calls[rng.below(calls.size)] }
+fn pick(edit rng: random.Rng, words: [Text]) -> Text { words[rng.below(words.size)] }
 
 // Substitutions and runners' outs are far commoner here than in real games, so that they overlap.
 fn Scorekeeper.take_step(edit self, edit rng: random.Rng) {
   match rng.below(20) {
     0 | 1 => @replace_batter(@batting(), @slot())
     2 => @replace_batter(rng.below(2), rng.below(9))
-    3..=5 => @replace_pitcher(rng.below(2))
+    3..=5 => @name_pitcher(edit rng, rng.below(2))
     _ if not @is_half_under_way => @begin_half(rng.below(4) == 0)
     6 => @play(edit rng, if rng.below(3) == 0 { "out" } else { pick(edit rng, @endings()) })
     7 if @bases.has(true) => {
@@ -318,12 +340,32 @@ test "the library agrees with a plain scorekeeper" {
   expect library_figures(keeper.file + "end\n", players) == keeper.figures
 }
 
+test "any call in place of a pitcher line that's owed is refused on its line" {
+  keeper = scored(each(0..20))
+  expect not keeper.held_up_at.is_empty()
+  for size in keeper.held_up_at {
+    written = keeper.file[..size]
+    for call in Call.all {
+      var archive = Archive()
+      expect archive.add_file("{written}{call.name}\nend\n") fails BadLine {
+        line_number: written.count("\n") + 1,
+        ..,
+      }
+    }
+  }
+}
+
 // Without this, a change to the scorekeeper's odds could leave a case out unnoticed.
 test "each kind of play meets each kind of interrupted turn in the scorekeeper's games" {
   var overlaps = Set<Text>()
   for seed in 0..seed_count { overlaps.add_all(scored(seed).overlaps) }
 
-  var plays: List<Text> = ["uncaught third strike", "an automatic runner's half", "a new game"]
+  var plays: List<Text> = [
+    "uncaught third strike",
+    "an automatic runner's half",
+    "a new game",
+    "a pitcher staying on",
+  ]
   for call in Call.all {
     if call != :foul { plays.push("ending on {call.name}") }
   }

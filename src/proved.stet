@@ -1,5 +1,6 @@
 // Rules that span several events, proved of the real calls. Nothing runs these functions.
-import ./games { Event, Game }
+import ./baseball { Player }
+import ./games { Event, Game, Side }
 import ./turns { Turn }
 
 // A batter never loses his turn to a runner's third out. Whatever happens in between, his place in
@@ -27,6 +28,27 @@ pub fn interrupted_batter_starts_fresh(take game: Game, third_out: Event, later:
         and game.team(half.batting).due_up == slot
         and game.turn == Turn {}
     }
+  }
+
+  true
+}
+
+// Once a player is taken out of the order, no pitch is charged to him until a pitching change names
+// him, whatever else is accepted or refused in between.
+pub fn removed_player_throws_no_pitch(
+  take game: Game,
+  side: Side,
+  leaving: Player,
+  entering: Player,
+  later: [Event],
+) -> Bool {
+  claim if succeeds { result }
+
+  _ = game.apply(:substitution(side, leaving, entering))
+  for event in later {
+    credit = game.apply(event) catch _ { continue }
+    if event is :pitching_change(_, named) and named == leaving { return true }
+    if credit?.pitch is some(matchup) and matchup.pitcher == leaving { return false }
   }
 
   true
