@@ -4,7 +4,6 @@
 - **Who is charged when several players leave one turn?** The first batter who left with two strikes takes a strikeout, and the first pitcher who left with at least two balls and more balls than strikes takes a walk, whatever the count did afterward.
 - **Which situation does a result belong to?** The count and the bases just before the pitch that ended the turn. That holds for a player who had already left, too, so a batter who left at 0-2 can have a strikeout at 3-2.
 - **Whose are the pitches of an interrupted turn?** Each stays with the batter who saw it and the pitcher who threw it, even when the result goes to someone else.
-- **Should a pitcher who is replaced in the order have to stop pitching?** He goes on until a `pitcher` line, as a two-way player may. So if that line is forgotten after a pinch hitter, his reliever's figures go to him without a warning. Refusing that would need a way to mark two-way players.
 - **When are two names the same player?** Only when their bytes match. `Ben` and `ben` are two players, and so are names that differ by a no-break space or by how an accent is encoded. A `#` starts a comment even inside a word, so `pitcher home smith#45` credits `smith`. A roster would catch all of these.
 - **Should a file with no games be refused?** It's accepted, and adds nothing. So a file that was emptied, or cut short between games, isn't noticed.
 - **Should the library take a file all or nothing?** The games before a bad line stay counted. So the same `Archive` refuses the mended file, for repeating them, and the caller has to start from a new one or from a copy.
@@ -17,6 +16,7 @@
 4. When a runner makes the third out partway through a turn, the pitches count, no plate appearance is recorded, and that batter starts fresh next inning.
 5. A player's results by situation add up to his totals.
 6. An impossible event is reported, and changes nothing.
+7. A pitcher who was taken out of the order is credited with no later pitch until a `pitcher` line names him.
 
 ## Other rules
 - An intentional walk is a walk, so a departed pitcher can be charged with it. A hit batter isn't one.
@@ -28,6 +28,7 @@
 - A game with a bad line or no `end` adds nothing. The command stops, and prints no statistics.
 - A batting order has nine different players. Batting out of order can't be written.
 - A player who has left can't come back for that team, but a pitcher who stays in the order may pitch again. To move a pitcher into the order, write the `sub` before the `pitcher` line.
+- A `pitcher` line may name the current pitcher only when his team needs that line. He then hasn't left the mound, so it's no departure for the walk rule, and he still can't bat again.
 - Nobody plays for both teams at once.
 - Runners can't share a base, pass each other or go back. Sharing and passing aren't checked on a play that makes the third out. A fourth out is refused, so a force on a runner for the third out is written as `fielders_choice 1x`, and not `out 1x`.
 - Nobody stops short of the base that the result gives him, and the batter can't run on an `out` or be put out on a `home_run`.

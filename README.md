@@ -39,6 +39,7 @@ A file holds any number of games, with one entry on each line, as in [examples/s
 - **Calls that end the turn** are `single`, `double`, `triple`, `home_run`, `out`, `error`, `fielders_choice`, `sacrifice_bunt`, `sacrifice_fly`, `hit_by_pitch`, `interference` (the catcher's) and `intentional_walk`.
 - **A move** names a runner by where he was (`B` for the batter, `1`, `2` or `3`), and then where he ends up (`-1`, `-2`, `-3`, `-H`, or `x` for out). `single 2-H 1-3` scores a run, `out 1x` is a double play, and `strike B-1` is an uncaught third strike.
 - **Without a move,** the batter goes where the result puts him, everyone scores on a home run, and forced runners move up on a walk, a hit batter or interference. Other runners stay.
+- **After a `sub` takes the current pitcher out of the order,** his team needs a `pitcher` line before its next call in the field. Until then every such call is refused, though other lines are taken and the game may end. The line may name the same man, as for a two-way player who pitches on. If the `pitcher` line came before the `sub`, nothing more is needed.
 
 ## The library
 
@@ -79,6 +80,7 @@ The proofs cover every call that returns or fails. They don't rule out a panic.
 
 **A game** (`Game.new` and `Game.apply`)
 - Lineups and events are accepted exactly when the rules here and in [NOTES.md](NOTES.md) allow them, and a refused event leaves the game as it was. Nobody plays for both teams at once, or comes back for a team that he has left.
+- Once a player is taken out of the order, no pitch is charged to him until a pitching change names him.
 - A completed turn gives one result to one batter and one pitcher, in the situation before its last pitch. Each call but an automatic one or an intentional walk gives a pitch to the batter who saw it and the pitcher who threw it.
 - A strikeout goes to the first batter who left that turn with two strikes, and a walk to the first pitcher who left it with at least two balls and more balls than strikes. Every other result goes to the players who finished the turn.
 - Runners end up where their moves or the result put them, and none vanishes or appears. On a foul, a hit batter or a call with no pitch, only forced runners move.

@@ -142,7 +142,7 @@ test "after a pinch hitter for the pitcher, a call is refused, but the game may 
   call: Str = each("home_run", "intentional_walk")
   expect archive_of(pitchers_bat("g1", "{jon_is_pinch_hit_for}, {call}")) fails BadLine {
     line_number: 10,
-    ..,
+    problem: :impossible(:needs_pitcher),
   }
 
   expect archive_of(pitchers_bat("g1", jon_is_pinch_hit_for)).figures(:batter, "wes") == (1, 1)

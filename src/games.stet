@@ -72,6 +72,7 @@ spec fn are_apart(away: Lineup, home: Lineup) -> Bool {
 spec fn starts_with(team: Team, lineup: Lineup) -> Bool {
   team.order == lineup.order
     and team.pitcher == lineup.pitcher
+    and not team.needs_pitcher
     and team.due_up == 0
     and every player: Player { not team.has_replaced(player) }
 }
@@ -114,6 +115,12 @@ pub fn Game.apply(edit self, event: Event) -> Credit? fails Impossible {
     }
   }
 
+  claim if succeeds {
+    every side: Side {
+      @team(side).needs_pitcher == needs_pitcher_after(side, (old self).team(side), event)
+    }
+  }
+
   // A player who has left the game stays out.
   claim every side: Side, player: Player {
     if (old self).team(side).has_replaced(player) and not (old self).team(side).is_playing(player) {
@@ -122,7 +129,15 @@ pub fn Game.apply(edit self, event: Event) -> Credit? fails Impossible {
   }
 
   // Whatever the count and the runners, a turn can always go on, and can always be completed.
+  // At most it waits for a pitching change, and one that keeps the same man is then accepted.
+  spec fielders = (old self).team(old @half.batting.other())
+  claim if fielders.needs_pitcher
+      and event == :pitching_change(old @half.batting.other(), fielders.pitcher) {
+    succeeds
+  }
+
   claim if old @field is not none
+      and not fielders.needs_pitcher
       and event is :play(call, [])
       and call is :ball | :strike | :foul | :out {
     succeeds
@@ -158,6 +173,7 @@ spec fn is_possible(game: Game, event: Event) -> Bool {
   match event {
     :half_inning(half, _) => game.field is none and half == game.half
     :play(call, moves) => game.field is some(field)
+      and not (if game.half.batting == :away { game.home } else { game.away }).needs_pitcher
       and field.allows(outcome_of(game.turn.count, call), moves, call.is_ball_dead())
     :runners(moves) => game.field is some(field) and field.allows(none, moves, false)
     :substitution(side, leaving, entering) => game.team(side).allows_substitution(leaving, entering)
@@ -197,7 +213,8 @@ spec fn is_right_turn(before: Game, event: Event, after: Game) -> Bool {
   count = before.turn.count
   batter_leaves =
     event is :substitution(side, leaving, _) and side == before.half.batting and leaving == batter
-  pitcher_leaves = event is :pitching_change(team, _) and team != before.half.batting
+  pitcher_leaves =
+    event is :pitching_change(team, named) and team != before.half.batting and named != pitcher
   after.turn.count == count
     and after.turn.departed_batters
       == before.turn.departed_batters
@@ -258,6 +275,16 @@ spec fn remembers_replaced(side: Side, before: Team, event: Event, after: Team) 
   }
 }
 
+// A team needs a pitcher from when its own is taken out of the order until its next pitching
+// change.
+spec fn needs_pitcher_after(side: Side, before: Team, event: Event) -> Bool {
+  match event {
+    :substitution(team, leaving, _) if team == side and leaving == before.pitcher => true
+    :pitching_change(team, _) if team == side => false
+    else => before.needs_pitcher
+  }
+}
+
 fn Game.field_in_play(self) -> Field { @field else fail Impossible.between_innings }
 
 fn Game.begin_half(edit self, half: Half, has_automatic_runner: Bool) {
@@ -268,6 +295,7 @@ fn Game.begin_half(edit self, half: Half, has_automatic_runner: Bool) {
 
 fn Game.play(edit self, call: Call, moves: [Move]) -> Credit {
   field = @field_in_play()
+  if @team(@half.batting.other()).needs_pitcher { fail Impossible.needs_pitcher }
   progress = @turn.count.after(call)
   outcome = if progress is :ends(ending) { some(ending) } else { none }
   next_field = field.after(outcome, moves, call.is_ball_dead())
@@ -321,5 +349,7 @@ fn Game.change_pitcher(edit self, side: Side, entering: Player) {
   departure = Departure { player: @team(side).pitcher, count: @turn.count }
   edit team = if side == :away { @away } else { @home }
   team.change_pitcher(entering)
-  if @field is not none and side != @half.batting { @turn.departed_pitchers.push(departure) }
+  if @field is not none and side != @half.batting and entering != departure.player {
+    @turn.departed_pitchers.push(departure)
+  }
 }

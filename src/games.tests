@@ -145,3 +145,22 @@ test "nobody plays for both teams at once" {
   expect game.apply(:substitution(:away, "a1", each("h1", "hp"))) fails :on_both_teams
   expect game.apply(:pitching_change(:home, each("a1", "ap"))) fails :on_both_teams
 }
+
+test "while a team needs a pitcher, only its calls in the field are refused" {
+  var game = Game(lineup("a"), Lineup { ..lineup("h"), pitcher: "h9" })
+  game.begin(1, :away)
+  _ = game.pitch([:out, :out, :single])
+  _ = game.apply(:substitution(:home, "h9", "x"))
+  _ = game.apply(:pitching_change(:away, "y"))
+  expect game.apply(:play(each(Call.all), [])) fails :needs_pitcher
+
+  _ = game.apply(:runners(caught_stealing))
+  expect game.pitch([:ball]) fails :between_innings
+  game.begin(1, :home)
+  _ = game.pitch([:out, :out, :out])
+  game.begin(2, :away)
+  expect game.pitch([:ball]) fails :needs_pitcher
+  _ = game.apply(:pitching_change(:home, "x"))
+  expect game.pitch([:ball]).pitch == Matchup { batter: "a4", pitcher: "x" }
+  expect game.apply(:pitching_change(:home, "h9")) fails :cannot_return
+}

@@ -17,4 +17,5 @@ pub table Impossible  | message: Str {
   between_innings     | "no half-inning is under way"
   half_not_over       | "the half-inning under way has fewer than three outs"
   wrong_half          | "that isn't the next half-inning"
+  needs_pitcher       | "a pitcher line is needed, since the pitcher was taken out of the order"
 }

@@ -280,7 +280,11 @@ fn pick(edit rng: random.Rng, words: [Text]) -> Text { words[rng.below(words.siz
 fn Scorekeeper.take_step(edit self, edit rng: random.Rng) {
   match rng.below(20) {
     0 | 1 => @replace_batter(@batting(), @slot())
-    2 => @replace_batter(rng.below(2), rng.below(9))
+    2 => {
+      team = rng.below(2)
+      pitchers_slot = if rng.below(2) == 0 { @orders[team].find(@pitchers[team]) } else { none }
+      @replace_batter(team, pitchers_slot else rng.below(9))
+    }
     3..=5 => @name_pitcher(edit rng, rng.below(2))
     _ if not @is_half_under_way => @begin_half(rng.below(4) == 0)
     6 => @play(edit rng, if rng.below(3) == 0 { "out" } else { pick(edit rng, @endings()) })
@@ -349,7 +353,7 @@ test "any call in place of a pitcher line that's owed is refused on its line" {
       var archive = Archive()
       expect archive.add_file("{written}{call.name}\nend\n") fails BadLine {
         line_number: written.count("\n") + 1,
-        ..,
+        problem: :impossible(:needs_pitcher),
       }
     }
   }

@@ -46,6 +46,9 @@ pub fn removed_player_throws_no_pitch(
 
   _ = game.apply(:substitution(side, leaving, entering))
   for event in later {
+    invariant if game.away.pitcher == leaving { game.away.needs_pitcher }
+    invariant if game.home.pitcher == leaving { game.home.needs_pitcher }
+
     credit = game.apply(event) catch _ { continue }
     if event is :pitching_change(_, named) and named == leaving { return true }
     if credit?.pitch is some(matchup) and matchup.pitcher == leaving { return false }

@@ -12,10 +12,13 @@ type Slot = Int where 0 <= it < order_size
 pub type Team {
   pub readonly order: [Player; order_size],
   pub readonly pitcher: Player,
+  // The pitcher was taken out of the order, and no pitching change has said who pitches now.
+  pub readonly needs_pitcher: Bool = false,
   pub readonly due_up: Slot = 0,
   replaced: Set<Player> = Set(),  // From either role. One who held both may still be in the other.
 }
   claim every slot in 0..order_size { not @order[..slot].has(@order[slot]) }
+  claim if @needs_pitcher { @replaced.has(@pitcher) }
 
 internal fn Team.new(lineup: Lineup) -> Team {
   claim succeeds == lineup.has_no_repeats()
@@ -48,18 +51,24 @@ internal fn Team.substitute(edit self, leaving: Player, entering: Player) {
   if @replaced.has(entering) { fail Impossible.cannot_return }
   @order[slot] = entering
   @replaced.add(leaving)
+  if leaving == @pitcher { @needs_pitcher = true }
 }
 
 internal fn Team.change_pitcher(edit self, entering: Player) {
   claim succeeds == (old self).allows_pitcher(entering)
   claim if fails { identical(self, old self) }
 
-  if entering == @pitcher { fail Impossible.already_playing }
+  if entering == @pitcher {
+    // A two-way player who has stopped batting may pitch on.
+    if not @needs_pitcher { fail Impossible.already_playing }
+  } else {
+    // A pitcher who moved to another position is still in the order, and may pitch again.
+    if @replaced.has(entering) and not @order.has(entering) { fail Impossible.cannot_return }
+    @replaced.add(@pitcher)
+    @pitcher = entering
+  }
 
-  // A pitcher who moved to another position is still in the order, and may pitch again.
-  if @replaced.has(entering) and not @order.has(entering) { fail Impossible.cannot_return }
-  @replaced.add(@pitcher)
-  @pitcher = entering
+  @needs_pitcher = false
 }
 
 pub spec fn Lineup.has_no_repeats(self) -> Bool {
@@ -75,5 +84,6 @@ pub spec fn Team.allows_substitution(self, leaving: Player, entering: Player) ->
 }
 
 pub spec fn Team.allows_pitcher(self, entering: Player) -> Bool {
-  entering != @pitcher and (@order.has(entering) or not @has_replaced(entering))
+  if entering == @pitcher { return @needs_pitcher }
+  @order.has(entering) or not @has_replaced(entering)
 }
