@@ -184,3 +184,25 @@ test "a pitcher who leaves the order and the mound at 2-0 keeps the walk, whiche
   expect archive.total(:pitcher, "vic").count(:result(:walk)) == 1
   expect archive.figures(:pitcher, "zed") == (2, 0)
 }
+
+// Line 3 ends in `pitcher` and this text.
+fn with_home_pitcher(text: Str) -> Text {
+  pitchers_bat("g1", "single").replace("pitcher vic", "pitcher {text}")
+}
+
+test "a name with a # or a no-break space in it is refused, and not taken for another" {
+  contents = with_home_pitcher(each("smith#45", "smith\u{a0}"))
+  expect archive_of(contents) fails BadLine { line_number: 3, .. }
+}
+
+test "a comment after a space is skipped, even with a no-break space in it" {
+  archive = archive_of(with_home_pitcher(each("smith #45", "smith #4\u{a0}5", "smith #45\u{a0}")))
+  smith = archive.total(:pitcher, "smith")
+  expect (smith.plate_appearances(), smith.hits()) == (1, 1)
+}
+
+test "two files that each begin with a byte-order mark can be joined" {
+  archive = archive_of(["g1", "g2"].map(id => "\u{feff}" + pitchers_bat(id, "single")).join(""))
+  jon = archive.total(:batter, "jon")
+  expect (jon.plate_appearances(), jon.hits()) == (2, 2)
+}
