@@ -206,3 +206,14 @@ test "two files that each begin with a byte-order mark can be joined" {
   jon = archive.total(:batter, "jon")
   expect (jon.plate_appearances(), jon.hits()) == (2, 2)
 }
+
+test "one byte-order mark is dropped from the start of any line, and a second is refused" {
+  plain = "# Opening day\n\n" + game_file("1", "single") + game_file("2", "out")
+  var lines: List<Text> = plain.lines().map(line => "{line}")
+  index = each(0..lines.size)
+  lines[index].insert(0, "\u{feff}")
+  expect archive_of(lines.join("\n")) == archive_of(plain)
+
+  lines[index].insert(0, "\u{feff}")
+  expect archive_of(lines.join("\n")) fails BadLine { line_number: index + 1, .. }
+}

@@ -43,3 +43,70 @@ test "a malformed line says what was expected" {
   expect parse_line(each("pitcher p", "pitcher us p")) fails :pitching_change
   expect parse_line("end now") fails :end
 }
+
+fn is_line_break(code: Int) -> Bool { code is 0xa..=0xd | 0x85 | 0x2028 | 0x2029 }
+
+fn cannot_be_seen(code: Int) -> Bool { code is 0xa0 | 0x2000..=0x200b | 0x202f | 0x3000 | 0xfeff }
+
+test "every character in a name is either kept in it or refused, and any may be in a comment" {
+  for code in 0..=0xffff {
+    character = Char.of(u32(code)) else continue
+    if is_line_break(code) or character is ' ' | '\t' { continue }
+    for name in ["a{character}", "a{character}b"] {
+      if character == '#' or cannot_be_seen(code) {
+        expect parse_line("pitcher home {name}") fails _
+      } else {
+        expect parse_line("pitcher home {name}") == :event(:pitching_change(:home, name))
+      }
+
+      expect parse_line("end #{name}") == :end
+    }
+  }
+}
+
+const sample_lines: List<Text> = [
+  "",
+  " ",
+  "game g1",
+  "away a b c d e f g h i pitcher p",
+  "top 10 runner",
+  " single\t2-H 1-3 ",
+  "runners 1x",
+  "sub away a b",
+  "pitcher home p",
+  "end",
+]
+
+test "an invisible character is refused anywhere before a comment, but for a leading mark" {
+  line = each(sample_lines)
+  at = each(0..=line.size)
+  for code in 0..=0xffff {
+    if not cannot_be_seen(code) { continue }
+    character = Char.of(u32(code)) else panic("it's no surrogate")
+    for ending in ["", "\r", " # a note"] {
+      marked = "{line[..at]}{character}{line[at..]}{ending}"
+      if code == 0xfeff and at == 0 {
+        expect parse_line(marked) == parse_line(line)
+      } else {
+        expect parse_line(marked) fails _
+      }
+    }
+  }
+}
+
+test "a # starts a comment at the start of a line or after a blank, and is refused elsewhere" {
+  line = each(sample_lines)
+  at = each(0..=line.size)
+  marked = "{each("", "\u{feff}")}{line[..at]}#{line[at..]}#"
+  if at == 0 or line[at - 1] is ' ' | '\t' {
+    expect reading(marked) == reading(line[..at])
+  } else {
+    expect parse_line(marked) fails _
+  }
+}
+
+type Reading = read_as(Entry?) | refused(Malformed)
+
+fn reading(line: Str) -> Reading {
+  :read_as(parse_line(line) catch reason { return :refused(reason) })
+}
