@@ -4,7 +4,6 @@
 - **Who is charged when several players leave one turn?** The first batter who left with two strikes takes a strikeout, and the first pitcher who left with at least two balls and more balls than strikes takes a walk, whatever the count did afterward.
 - **Which situation does a result belong to?** The count and the bases just before the pitch that ended the turn. That holds for a player who had already left, too, so a batter who left at 0-2 can have a strikeout at 3-2.
 - **Whose are the pitches of an interrupted turn?** Each stays with the batter who saw it and the pitcher who threw it, even when the result goes to someone else.
-- **When are two names the same player?** Only when their bytes match. `Ben` and `ben` are two players, and so are names that differ by a no-break space or by how an accent is encoded. A `#` starts a comment even inside a word, so `pitcher home smith#45` credits `smith`. A roster would catch all of these.
 - **Should a file with no games be refused?** It's accepted, and adds nothing. So a file that was emptied, or cut short between games, isn't noticed.
 - **Should the library take a file all or nothing?** The games before a bad line stay counted. So the same `Archive` refuses the mended file, for repeating them, and the caller has to start from a new one or from a copy.
 - **How far should the scorer be trusted?** A hit, a sacrifice or interference counts as written, even where the official rules would take it away because a runner is out, as in `home_run 1x` with two outs. An automatic runner may start any inning. The score isn't kept, so a game isn't checked for ending too early or too late.

@@ -22,7 +22,11 @@ Name as many files as you like. `--by count` and `--by bases` merge the rows. Th
 
 ## Game files
 
-A file holds any number of games, with one entry on each line, as in [examples/short.game](examples/short.game). A name or an ID is one word, and `#` starts a comment. Lines end in LF or CR LF, and any other line break within a line is refused.
+A file holds any number of games, with one entry on each line, as in [examples/short.game](examples/short.game). A name or an ID is one word. Lines end in LF or CR LF, and any other line break within a line is refused.
+
+A `#` starts a comment at the start of a line, or after a space or a tab. Outside a comment, any other `#` is refused, and so are the invisible characters U+00A0, U+2000 to U+200B, U+202F, U+3000 and U+FEFF. The one exception is a byte-order mark as a line's first character, which is dropped, so that files can be joined.
+
+Otherwise names match byte for byte, and there's no roster to check them against. `Ben` and `ben` are two players, and so are names that differ in how an accent is encoded, or by an invisible character that isn't in that list.
 
 | Line | Meaning |
 |-|-|
@@ -100,7 +104,7 @@ The proofs cover every call that returns or fails. They don't rule out a panic.
 
 ## What's only tested
 
-- Parsing a line, refusing other line breaks, and dropping a byte-order mark or the last line's ending.
+- Parsing a line, which includes finding its comment, refusing other line breaks and invisible characters, and dropping a byte-order mark or the last line's ending.
 - Which reason and which line number are given for a refusal.
 - H and the rates.
 - Building the table: that its rows are grouped by their labels, which figure goes in which cell, and the order and layout.

@@ -46,7 +46,7 @@ type Stage =
 
 // Stops at the first bad line. The games that ended before that line stay counted.
 pub fn Archive.add_file(edit self, contents: [u8]) fails BadLine {
-  spec lines = without_framing(contents).parts('\n')
+  spec lines = without_last_ending(contents).parts('\n')
   spec whole = replayed(old @game_ids, lines)
 
   // Each credit of each game that reached its end line counts once, and nothing else counts.
@@ -59,7 +59,7 @@ pub fn Archive.add_file(edit self, contents: [u8]) fails BadLine {
   claim succeeds == (whole.place is :between_games)
 
   var stage = Stage.between_games, line_number = 0
-  for line in without_framing(contents).split('\n') {
+  for line in without_last_ending(contents).split('\n') {
     spec so_far = replayed(old @game_ids, lines[..line_number])
 
     invariant 0 <= line_number <= lines.size and _rest.remaining() == lines[line_number..]
@@ -94,11 +94,7 @@ pub fn Archive.add_file(edit self, contents: [u8]) fails BadLine {
   }
 }
 
-// Drops a byte-order mark and the last line's ending.
-fn without_framing(contents: [u8]) -> [u8] {
-  body = contents.strip_prefix("\u{feff}") else contents
-  body.strip_suffix("\n") else body
-}
+fn without_last_ending(contents: [u8]) -> [u8] { contents.strip_suffix("\n") else contents }
 
 fn Archive.read_line(edit self, edit stage: Stage, line: [u8]) {
   claim if old stage is :playing(_, _, credits) and stage is :between_games {

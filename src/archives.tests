@@ -191,8 +191,11 @@ fn with_home_pitcher(text: Str) -> Text {
 }
 
 test "a name with a # or a no-break space in it is refused, and not taken for another" {
-  contents = with_home_pitcher(each("smith#45", "smith\u{a0}"))
-  expect archive_of(contents) fails BadLine { line_number: 3, .. }
+  (name, reason): (Str, Malformed) = each(("smith#45", :attached_hash), ("smith\u{a0}", :invisible))
+  expect archive_of(with_home_pitcher(name)) fails BadLine {
+    line_number: 3,
+    problem: :malformed(reason),
+  }
 }
 
 test "a comment after a space is skipped, even with a no-break space in it" {
@@ -215,5 +218,8 @@ test "one byte-order mark is dropped from the start of any line, and a second is
   expect archive_of(lines.join("\n")) == archive_of(plain)
 
   lines[index].insert(0, "\u{feff}")
-  expect archive_of(lines.join("\n")) fails BadLine { line_number: index + 1, .. }
+  expect archive_of(lines.join("\n")) fails BadLine {
+    line_number: index + 1,
+    problem: :malformed(:invisible),
+  }
 }

@@ -17,6 +17,8 @@ pub table Malformed | message: Str {
   substitution      | "expected: sub away|home LEAVING ENTERING"
   pitching_change   | "expected: pitcher away|home ENTERING"
   end               | "expected nothing after end"
+  attached_hash     | "to start a comment with #, put a space before it"
+  invisible         | "the line has an invisible character, such as a no-break space"
 }
 
 // An editor may start a new line at any of these. A comment or a name would swallow what follows.
@@ -24,9 +26,10 @@ const other_line_breaks: List<Text> = ["\r", "\u{b}", "\u{c}", "\u{85}", "\u{202
 
 // Returns none for a line that's blank or only a comment.
 pub fn parse_line(line: [u8]) -> Entry? {
-  if has_other_line_break(line.trim()) { fail Malformed.line_break }
-  text = line.cut('#').0.utf8() else fail Malformed.not_utf8
-  words = text.words().list()
+  // Files that were joined may have a byte-order mark on any line.
+  unmarked = line.strip_prefix("\u{feff}") else line
+  if has_other_line_break(unmarked.trim()) { fail Malformed.line_break }
+  words = without_comment(unmarked).words().list()
   keyword = try words.first()
   operands = words[1..]
   match keyword {
@@ -42,6 +45,22 @@ fn has_other_line_break(line: [u8]) -> Bool {
   // Nearly every line is printable ASCII, which is quicker to see.
   if line.all(byte => byte is ' '..='~') { return false }
   other_line_breaks.any(line_break => line.contains(line_break))
+}
+
+// An invisible character would make two players of one, and a # in a name would make one of two.
+fn without_comment(line: [u8]) -> Str {
+  (before, comment) = line.cut('#')
+  text = before.utf8() else fail Malformed.not_utf8
+  if text.chars.any(is_invisible) { fail Malformed.invisible }
+  if comment is not none and before.last() is some(byte) and byte is not ' ' | '\t' {
+    fail Malformed.attached_hash
+  }
+
+  text
+}
+
+fn is_invisible(character: Char) -> Bool {
+  character is '\u{a0}' | '\u{2000}'..='\u{200b}' | '\u{202f}' | '\u{3000}' | '\u{feff}'
 }
 
 fn parse_event(keyword: Str, operands: [Str]) -> Event {

@@ -1,6 +1,6 @@
 test "blank lines and comments are skipped" {
   expect parse_line(each("", " \t\r", "# ball")) is none
-  expect parse_line("  ball# outside\r") == :event(:play(:ball, []))
+  expect parse_line("  ball # outside\r") == :event(:play(:ball, []))
 }
 
 test "each kind of line is read" {
@@ -32,6 +32,8 @@ test "every play is read back as it's written" (call: Call, moves: List<Move>) {
 test "a malformed line says what was expected" {
   expect parse_line([0xff]) fails :not_utf8
   expect parse_line(each("ball\rball", "# a note\rball")) fails :line_break
+  expect parse_line(each("ball# outside", "ball#", "\r# a note")) fails :attached_hash
+  expect parse_line("ball\u{a0}# outside") fails :invisible
   expect parse_line(each("walk", "Ball")) fails :unknown_word
   expect parse_line(each("game", "game a b")) fails :game
   expect parse_line(
@@ -53,8 +55,10 @@ test "every character in a name is either kept in it or refused, and any may be 
     character = Char.of(u32(code)) else continue
     if is_line_break(code) or character is ' ' | '\t' { continue }
     for name in ["a{character}", "a{character}b"] {
-      if character == '#' or cannot_be_seen(code) {
-        expect parse_line("pitcher home {name}") fails _
+      if character == '#' {
+        expect parse_line("pitcher home {name}") fails :attached_hash
+      } else if cannot_be_seen(code) {
+        expect parse_line("pitcher home {name}") fails :invisible
       } else {
         expect parse_line("pitcher home {name}") == :event(:pitching_change(:home, name))
       }
@@ -88,7 +92,7 @@ test "an invisible character is refused anywhere before a comment, but for a lea
       if code == 0xfeff and at == 0 {
         expect parse_line(marked) == parse_line(line)
       } else {
-        expect parse_line(marked) fails _
+        expect parse_line(marked) fails :invisible
       }
     }
   }
@@ -101,7 +105,7 @@ test "a # starts a comment at the start of a line or after a blank, and is refus
   if at == 0 or line[at - 1] is ' ' | '\t' {
     expect reading(marked) == reading(line[..at])
   } else {
-    expect parse_line(marked) fails _
+    expect parse_line(marked) fails :attached_hash
   }
 }
 

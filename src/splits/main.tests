@@ -105,6 +105,8 @@ test "a bad line in a later file is reported with its reason, and nothing is pri
   (contents, reason) = each(
     ("game", "1: expected: game ID"),
     ("game g\naway a a c d e f g h i pitcher p", "2: a batting order names a player twice"),
+    ("game g#1", "1: to start a comment with #, put a space before it"),
+    ("game g\u{a0}", "1: the line has an invisible character, such as a no-break space"),
     ("game g", "1: the game under way has no end line"),
   )
   with_tool(() => {
