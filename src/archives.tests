@@ -136,6 +136,11 @@ fn Archive.total(self, role: Role, player: Str) -> Line {
   (@splits.breakdown(role, player) else panic("he has statistics")).total
 }
 
+fn Archive.turns_and_hits(self, player: Str, role: Role = :batter) -> (Int, Int) {
+  total = @total(role, player)
+  (total.plate_appearances(), total.hits())
+}
+
 const jon_is_pinch_hit_for = "sub away jon wes, out, out, out, bottom 1"
 
 test "after a pinch hitter for the pitcher, a call is refused, but the game may end" {
@@ -200,14 +205,12 @@ test "a name with a # or a no-break space in it is refused, and not taken for an
 
 test "a comment after a space is skipped, even with a no-break space in it" {
   archive = archive_of(with_home_pitcher(each("smith #45", "smith #4\u{a0}5", "smith #45\u{a0}")))
-  smith = archive.total(:pitcher, "smith")
-  expect (smith.plate_appearances(), smith.hits()) == (1, 1)
+  expect archive.turns_and_hits("smith", :pitcher) == (1, 1)
 }
 
 test "two files that each begin with a byte-order mark can be joined" {
   archive = archive_of(["g1", "g2"].map(id => "\u{feff}" + pitchers_bat(id, "single")).join(""))
-  jon = archive.total(:batter, "jon")
-  expect (jon.plate_appearances(), jon.hits()) == (2, 2)
+  expect archive.turns_and_hits("jon") == (2, 2)
 }
 
 test "one byte-order mark is dropped from the start of any line, and a second is refused" {
@@ -222,4 +225,32 @@ test "one byte-order mark is dropped from the start of any line, and a second is
     line_number: index + 1,
     problem: :malformed(:invisible),
   }
+}
+
+test "a file with a typo in its second game adds nothing, and is accepted once it's mended" {
+  var archive = archive_of(pitchers_bat("g0", "out"))
+  contents = pitchers_bat("g1", "single") + pitchers_bat("g2", "dubble")
+  expect archive.add_file(contents) fails BadLine {
+    line_number: 11,
+    problem: :malformed(:unknown_word),
+  }
+
+  expect archive.turns_and_hits("jon") == (1, 0)
+
+  archive.add_file(contents.replace("dubble", "double"))
+  expect archive.turns_and_hits("jon") == (3, 2)
+}
+
+test "a file that repeats a game adds nothing, so that game can still be added" {
+  var archive = Archive()
+  game = pitchers_bat("g1", "single")
+  expect archive.add_file(game + game) fails BadLine {
+    line_number: 7,
+    problem: :misplaced(:repeated_game),
+  }
+
+  expect archive.figures(each(Role.all), "jon") is none
+
+  archive.add_file(game)
+  expect archive.turns_and_hits("jon") == (1, 1)
 }
