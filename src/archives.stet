@@ -55,6 +55,8 @@ pub fn Archive.add_file(edit self, contents: [u8]) fails BadLine {
     @game_ids.has(id) == ((old @game_ids).has(id) or whole.ended.has(id))
   }
 
+  claim if fails { identical(self, old self) }
+
   // A file is accepted unless it has a bad line, or stops partway through a game.
   claim succeeds == (whole.place is :between_games)
 

@@ -254,3 +254,24 @@ test "a file that repeats a game adds nothing, so that game can still be added" 
   archive.add_file(game)
   expect archive.turns_and_hits("jon") == (1, 1)
 }
+
+test "a file that is spoiled or cut short at any line changes nothing, and can then be mended" {
+  earlier = game_file("0", "double, ball")
+  games = game_file("1", "single, ball") + game_file("2", "out") + game_file("3", "double, out")
+  lines = games.lines()
+  index = each(0..lines.size)
+  before = lines[..index].join("\n")
+  after = lines[index + 1..].join("\n")
+  contents = each(
+    "{before}\ndubble\n{after}",
+    "{before}\nrunners 3-H\n{after}",
+    "{before}\ngame 0\n{after}",
+    "{before}\ngame 4",
+  )
+
+  var archive = archive_of(earlier)
+  expect archive.add_file(contents) fails _
+  expect archive == archive_of(earlier)
+  archive.add_file(games)
+  expect archive == archive_of(earlier + games)
+}
