@@ -5,7 +5,6 @@
 - **Which situation does a result belong to?** The count and the bases just before the pitch that ended the turn. That holds for a player who had already left, too, so a batter who left at 0-2 can have a strikeout at 3-2.
 - **Whose are the pitches of an interrupted turn?** Each stays with the batter who saw it and the pitcher who threw it, even when the result goes to someone else.
 - **Should a file with no games be refused?** It's accepted, and adds nothing. So a file that was emptied, or cut short between games, isn't noticed.
-- **Should the library take a file all or nothing?** The games before a bad line stay counted. So the same `Archive` refuses the mended file, for repeating them, and the caller has to start from a new one or from a copy.
 - **How far should the scorer be trusted?** A hit, a sacrifice or interference counts as written, even where the official rules would take it away because a runner is out, as in `home_run 1x` with two outs. An automatic runner may start any inning. The score isn't kept, so a game isn't checked for ending too early or too late.
 
 ## Rules that must always hold
@@ -16,6 +15,7 @@
 5. A player's results by situation add up to his totals.
 6. An impossible event is reported, and changes nothing.
 7. A pitcher who was taken out of the order is credited with no later pitch until a `pitcher` line names him.
+8. A refused file changes nothing: neither the totals nor the counted game IDs.
 
 ## Other rules
 - An intentional walk is a walk, so a departed pitcher can be charged with it. A hit batter isn't one.
@@ -23,8 +23,8 @@
 - A third out on ball four doesn't undo the walk, since that turn was completed.
 - If a batter is replaced and a runner then makes the third out, the substitute leads off next inning, and the first batter can't be charged any more.
 - A game may end at any point. An unfinished turn's pitches count, and it records no plate appearance.
-- A game ID that has already been counted is refused, so that no game counts twice.
-- A game with a bad line or no `end` adds nothing. The command stops, and prints no statistics.
+- A game ID that has already been counted, or that comes twice in one file, is refused, so that no game counts twice.
+- A file with a bad line, or a game with no `end`, is refused whole. The command stops, and prints no statistics.
 - A batting order has nine different players. Batting out of order can't be written.
 - A player who has left can't come back for that team, but a pitcher who stays in the order may pitch again. To move a pitcher into the order, write the `sub` before the `pitcher` line.
 - A `pitcher` line may name the current pitcher only when his team needs that line. He then hasn't left the mound, so it's no departure for the walk rule, and he still can't bat again.

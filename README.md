@@ -49,7 +49,7 @@ Otherwise names match byte for byte, and there's no roster to check them against
 
 To use it in your own project, run `stet add DIR club/splits` there, where DIR is this folder and `club` is any scope that you like. [splits.stet](splits.stet) lists the types.
 
-`Game.apply` takes one event and returns who is credited with it, or fails with an `Impossible`. `Splits.add` or `Splits.add_all` adds up those credits. To do both for a file's contents, call `Archive.add_file` and read `Archive.splits`.
+`Game.apply` takes one event and returns who is credited with it, or fails with an `Impossible`. `Splits.add` or `Splits.add_all` adds up those credits. To do both for a file's contents, call `Archive.add_file` and read `Archive.splits`. A file counts whole or not at all, so one that's refused can be mended and added again.
 
 ```stet
 import club/splits { Event, Game, Half, Lineup, Splits }
@@ -93,7 +93,8 @@ The proofs cover every call that returns or fails. They don't rule out a panic.
 
 **The totals** (`Splits` and `Archive.add_file`)
 - A credit adds its pitch and its result once each for their batter and pitcher, and changes no other figure.
-- A file adds each credit of each game that reaches its `end` before any bad line, and nothing else. A game ID that has been counted is refused, and a file of whole games with no bad line is accepted. This proof starts from the parser's answer for each line.
+- A refused file changes nothing: neither the totals nor the counted game IDs.
+- An accepted file adds each credit of each of its games, and nothing else. A file is accepted exactly when it holds whole games, with no bad line and no game ID that has been counted or comes twice. This proof starts from the parser's answer for each line.
 - For pitches and for each kind of result, a player's situations add up to his total.
 - PA is the number of results, and AB leaves out just those that the official rule does.
 

@@ -5,7 +5,7 @@ import ./baseball { Player }
 import ./games { Credit, Event, Game }
 import ./impossible { Impossible }
 import ./notation { Entry, Malformed }
-import ./splits { Role, Splits }
+import ./splits { Batch, Role, Splits }
 import ./teams { Lineup, Team }
 
 pub table Misplaced | message: Str {
@@ -37,55 +37,66 @@ pub fn Archive.new() -> Archive {
   Archive { splits: Splits(), game_ids: Set() }
 }
 
-// How far a file has got. A game's credits wait for its end line, so a bad game adds nothing.
+// What a file adds, which waits here until all of it is accepted.
+type Pending { credits: Batch = Batch(), game_ids: Set<Text> = Set() }
+
+// How far a file has got.
 type Stage =
   | between_games
   | named(id: Text)
   | has_away(id: Text, away: Lineup)
-  | playing(id: Text, game: Game, credits: List<Credit>)
+  | playing(id: Text, game: Game)
 
-// Stops at the first bad line. The games that ended before that line stay counted.
+// A file counts whole or not at all. It's refused at its first bad line.
 pub fn Archive.add_file(edit self, contents: [u8]) fails BadLine {
-  spec lines = without_last_ending(contents).parts('\n')
-  spec whole = replayed(old @game_ids, lines)
-
-  // Each credit of each game that reached its end line counts once, and nothing else counts.
-  claim @splits.is_sum_of(old @splits, whole.counted)
-  claim every id: Text {
-    @game_ids.has(id) == ((old @game_ids).has(id) or whole.ended.has(id))
-  }
-
-  claim if fails { identical(self, old self) }
+  spec whole = replayed(old @game_ids, without_last_ending(contents).parts('\n'))
 
   // A file is accepted unless it has a bad line, or stops partway through a game.
   claim succeeds == (whole.place is :between_games)
+  claim if fails { identical(self, old self) }
 
-  var stage = Stage.between_games, line_number = 0
+  // Each credit of each of its games counts once, and nothing else counts.
+  claim if succeeds { @splits.is_sum_of(old @splits, whole.counted) }
+  claim if succeeds {
+    every id: Text {
+      @game_ids.has(id) == ((old @game_ids).has(id) or whole.ended.has(id))
+    }
+  }
+
+  pending = read_file(@game_ids, contents)
+  @splits.add_batch(pending.credits)
+  @game_ids.add_all(pending.game_ids)
+}
+
+fn read_file(earlier_ids: Set<Text>, contents: [u8]) -> Pending {
+  spec lines = without_last_ending(contents).parts('\n')
+  spec whole = replayed(earlier_ids, lines)
+  claim succeeds == (whole.place is :between_games)
+  claim if succeeds { holds_just(result, whole) }
+
+  var pending = Pending {}, stage = Stage.between_games, line_number = 0
   for line in without_last_ending(contents).split('\n') {
-    spec so_far = replayed(old @game_ids, lines[..line_number])
+    spec so_far = replayed(earlier_ids, lines[..line_number])
 
     invariant 0 <= line_number <= lines.size and _rest.remaining() == lines[line_number..]
     invariant is_at(stage, so_far.place)
-    invariant @splits.is_sum_of(old @splits, so_far.counted)
-    invariant every id: Text {
-      @game_ids.has(id) == ((old @game_ids).has(id) or so_far.ended.has(id))
-    }
+    invariant holds_just(pending, so_far)
 
     line_number += 1
     prove lines[..line_number][..line_number - 1] == lines[..line_number - 1]
     prove identical(
-      replayed(old @game_ids, lines[..line_number]),
-      after_line(old @game_ids, so_far, line),
+      replayed(earlier_ids, lines[..line_number]),
+      after_line(earlier_ids, so_far, line),
     )
-    @read_line(edit stage, line) catch e {
+    pending.read_line(earlier_ids, edit stage, line) catch e {
       problem: Problem = match e {
         Malformed(reason) => :malformed(reason)
         Misplaced(reason) => :misplaced(reason)
         Impossible(reason) => :impossible(reason)
       }
 
-      prove replayed(old @game_ids, lines[..line_number]).place is :stopped
-      proof stays_stopped(old @game_ids, lines, line_number)
+      prove replayed(earlier_ids, lines[..line_number]).place is :stopped
+      proof stays_stopped(earlier_ids, lines, line_number)
       fail BadLine { line_number, problem }
     }
   }
@@ -94,22 +105,18 @@ pub fn Archive.add_file(edit self, contents: [u8]) fails BadLine {
   if stage is not :between_games {
     fail BadLine { line_number, problem: :misplaced(:needs_end) }
   }
+
+  pending
 }
 
 fn without_last_ending(contents: [u8]) -> [u8] { contents.strip_suffix("\n") else contents }
 
-fn Archive.read_line(edit self, edit stage: Stage, line: [u8]) {
-  claim if old stage is :playing(_, _, credits) and stage is :between_games {
-    @splits.is_sum_of(old @splits, credits)
-  } else {
-    identical(@splits, old @splits)
-  }
-
+fn Pending.read_line(edit self, earlier_ids: Set<Text>, edit stage: Stage, line: [u8]) {
   entry = notation.parse_line(line) else return
   match edit stage {
     :between_games => {
       :game(id) = entry else fail Misplaced.needs_game
-      if @game_ids.has(id) { fail Misplaced.repeated_game }
+      if earlier_ids.has(id) or @game_ids.has(id) { fail Misplaced.repeated_game }
       stage = :named(id)
     }
     :named(id) => {
@@ -119,12 +126,11 @@ fn Archive.read_line(edit self, edit stage: Stage, line: [u8]) {
     }
     :has_away(id, away) => {
       :lineup(:home, home) = entry else fail Misplaced.needs_home
-      stage = :playing(id, Game(away, home), [])
+      stage = :playing(id, Game(away, home))
     }
-    :playing(id, game, credits) => match entry {
-      :event(event) => if game.apply(event) is some(credit) { credits.push(credit) }
+    :playing(id, game) => match entry {
+      :event(event) => if game.apply(event) is some(credit) { @credits.add(credit) }
       :end => {
-        @splits.add_all(credits)
         @game_ids.add(id)
         stage = :between_games
       }
@@ -139,10 +145,11 @@ spec type Place =
   | between_games
   | named(id: Text)
   | has_away(id: Text, away: Lineup)
-  | playing(id: Text, game: Game, credits: List<Credit>)
+  | playing(id: Text, game: Game)
   | stopped  // By a bad line.
 
-// `ended` has the IDs of the games that have reached their end lines, and `counted` their credits.
+// `ended` has the IDs of the games that have reached their end lines, and `counted` every credit so
+// far.
 spec data Replay { place: Place, ended: List<Text>, counted: List<Credit> }
 
 spec fn replayed(earlier_ids: Set<Text>, lines: [[u8]]) -> Replay {
@@ -165,20 +172,26 @@ spec fn after_line(earlier_ids: Set<Text>, replay: Replay, line: [u8]) -> Replay
     }
     (:has_away(id, away), :lineup(:home, home)) if try_start(away, home) is some(game) => Replay {
       ..replay,
-      place: :playing(id, game, []),
+      place: :playing(id, game),
     }
-    (:playing(id, game, credits), :event(event))
+    (:playing(id, game), :event(event))
       if try_apply(game, event) is some((next, credit)) => Replay {
         ..replay,
-        place: :playing(id, next, credits + if credit is some(given) { [given] } else { [] }),
+        place: :playing(id, next),
+        counted: if credit is some(given) { replay.counted + [given] } else { replay.counted },
       }
-    (:playing(id, _, credits), :end) => Replay {
+    (:playing(id, _), :end) => Replay {
+      ..replay,
       place: :between_games,
       ended: replay.ended + [id],
-      counted: replay.counted + credits,
     }
     else => stopped
   }
+}
+
+spec fn holds_just(pending: Pending, replay: Replay) -> Bool {
+  pending.credits.added == replay.counted
+    and every id: Text { pending.game_ids.has(id) == replay.ended.has(id) }
 }
 
 spec fn is_at(stage: Stage, place: Place) -> Bool {
@@ -186,8 +199,7 @@ spec fn is_at(stage: Stage, place: Place) -> Bool {
     (:between_games, :between_games) => true
     (:named(id), :named(other)) => id == other
     (:has_away(id, away), :has_away(other, lineup)) => id == other and away == lineup
-    (:playing(id, game, credits), :playing(other, same, given)) =>
-      id == other and identical(game, same) and credits == given
+    (:playing(id, game), :playing(other, same)) => id == other and identical(game, same)
     else => false
   }
 }

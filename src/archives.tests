@@ -78,15 +78,15 @@ test "a line break either starts the next entry, or is refused on its line" {
   }
 }
 
-test "a bad game adds nothing, and can be added once it's mended" {
+test "a file with an impossible play adds nothing, and can be added once it's mended" {
   var archive = Archive()
   expect archive.add_file(game_file("1", "out") + game_file("2", "single, single")) fails BadLine {
     line_number: 12,
     problem: :impossible(:runners_collide),
   }
 
-  expect archive.figures(:pitcher, "hp") == (1, 1)
-  archive.add_file(game_file("2", "single, single 1-2"))
+  expect archive.figures(:pitcher, "hp") is none
+  archive.add_file(game_file("1", "out") + game_file("2", "single, single 1-2"))
   expect archive.figures(:pitcher, "hp") == (3, 3)
 }
 

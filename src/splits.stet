@@ -24,6 +24,23 @@ fn Breakdown.record(edit self, situation: Situation, stat: Stat) {
   @by_situation.get_or_insert(situation, Line.empty()).record(stat)
 }
 
+fn Breakdown.merge(edit self, other: Breakdown) {
+  claim every situation: Situation, stat: Stat {
+    @tally(situation, stat) == (old self).tally(situation, stat) + other.tally(situation, stat)
+  }
+
+  for situation, line in other.by_situation {
+    invariant every place: Situation, stat: Stat {
+      @tally(place, stat)
+        == (old self).tally(place, stat)
+          + (if _rest.has(place) { 0 } else { other.tally(place, stat) })
+    }
+
+    @total.merge(line)
+    @by_situation.get_or_insert(situation, Line.empty()).merge(line)
+  }
+}
+
 // Merges the situations that have the same key, as in `grouped(situation => situation.count)`.
 pub fn Breakdown.grouped<K: Key + Copy>(self, key: pure fn(Situation) -> K) -> Map<K, Line> {
   claim every stat: Stat {
@@ -94,6 +111,24 @@ pub fn Splits.add_all(edit self, credits: [Credit]) {
   }
 }
 
+fn Splits.merge(edit self, other: Splits) {
+  claim every role: Role, player: Player, situation: Situation, stat: Stat {
+    @tally(role, player, situation, stat)
+      == (old self).tally(role, player, situation, stat)
+        + other.tally(role, player, situation, stat)
+  }
+
+  for key, breakdown in other.breakdowns {
+    invariant every role: Role, player: Player, situation: Situation, stat: Stat {
+      @tally(role, player, situation, stat)
+        == (old self).tally(role, player, situation, stat)
+          + (if _rest.has((role, player)) { 0 } else { other.tally(role, player, situation, stat) })
+    }
+
+    @breakdowns.get_or_insert(key, Breakdown {}).merge(breakdown)
+  }
+}
+
 fn Splits.record(edit self, matchup: Matchup, situation: Situation, stat: Stat) {
   claim every role: Role, player: Player, place: Situation, other: Stat {
     @tally(role, player, place, other)
@@ -103,6 +138,41 @@ fn Splits.record(edit self, matchup: Matchup, situation: Situation, stat: Stat) 
 
   @breakdowns.get_or_insert((:batter, matchup.batter), Breakdown {}).record(situation, stat)
   @breakdowns.get_or_insert((:pitcher, matchup.pitcher), Breakdown {}).record(situation, stat)
+}
+
+// Credits that are set aside, to be added to the totals together or not at all. Summing a few apart
+// and merging them would be slow, and listing a season's would take too much memory, so the list is
+// summed each time that it gets long.
+internal type Batch {
+  summed: Splits = Splits(),
+  listed: List<Credit> = [],
+  pub readonly added: ProofOnly<List<Credit>> = proof_only([]),
+}
+  claim every role: Role, player: Player, situation: Situation, stat: Stat {
+    @summed.tally(role, player, situation, stat) + tally_of(@listed, role, player, situation, stat)
+      == tally_of(@added, role, player, situation, stat)
+  }
+
+const longest_list = 50_000
+
+internal fn Batch.new() -> Batch { Batch {} }
+
+internal fn Batch.add(edit self, take credit: Credit) {
+  claim @added == old @added + [old credit]
+
+  @added = proof_only(@added + [credit])
+  @listed.push(credit)
+  if @listed.size >= longest_list {
+    @summed.add_all(@listed)
+    @listed.clear()
+  }
+}
+
+internal fn Splits.add_batch(edit self, batch: Batch) {
+  claim @is_sum_of(old self, batch.added)
+
+  @merge(batch.summed)
+  @add_all(batch.listed)
 }
 
 spec fn one_if(condition: Bool) -> Int {
@@ -123,10 +193,19 @@ spec fn Splits.tally(self, role: Role, player: Player, situation: Situation, sta
 pub spec fn Splits.is_sum_of(self, earlier: Splits, credits: [Credit]) -> Bool {
   every role: Role, player: Player, situation: Situation, stat: Stat {
     @tally(role, player, situation, stat)
-      == earlier.tally(role, player, situation, stat) + credits.count(
-        credit => credit.situation == situation and is_credited(credit, role, player, stat)
-      )
+      == earlier.tally(role, player, situation, stat)
+        + tally_of(credits, role, player, situation, stat)
   }
+}
+
+spec fn tally_of(
+  credits: [Credit],
+  role: Role,
+  player: Player,
+  situation: Situation,
+  stat: Stat,
+) -> Int {
+  credits.count(credit => credit.situation == situation and is_credited(credit, role, player, stat))
 }
 
 spec fn is_credited(credit: Credit, role: Role, player: Player, stat: Stat) -> Bool {

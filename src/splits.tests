@@ -1,4 +1,4 @@
-import ./baseball { Count }
+import ./baseball { Count, Outcome }
 import ./games { Appearance }
 import ./runners { Bases }
 
@@ -34,4 +34,31 @@ test "a group holds just the situations with its key" (pitches: List<Situation>)
   for count, line in groups {
     expect line.count(:pitch) == pitches.count(situation => situation.count == count)
   }
+}
+
+fn sample_credit(number: Int) -> Credit {
+  matchup = Matchup { batter: "b{number % 7}", pitcher: "p{number % 5}" }
+  Credit {
+    situation: Situation { count: Count { balls: number % 4 }, bases: Bases {} },
+    pitch: matchup,
+    appearance: Appearance { outcome: Outcome.all[number % Outcome.all.size], charged: matchup },
+  }
+}
+
+test "a batch of any length adds what its credits would, one by one" {
+  size = each(0, 1, longest_list - 1, longest_list, 2 * longest_list + 1)
+  var batched = Splits(), one_by_one = Splits(), batch = Batch()
+  for number in 0..10 {
+    batched.add(sample_credit(number))
+    one_by_one.add(sample_credit(number))
+  }
+
+  for number in 0..size {
+    batch.add(sample_credit(number))
+    one_by_one.add(sample_credit(number))
+  }
+
+  batched.add_batch(batch)
+  expect batched == one_by_one
+  expect batch.listed.size < longest_list
 }
