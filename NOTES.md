@@ -1,11 +1,7 @@
 # Notes
 
 ## Open questions about the spec
-- **Who is charged when several players leave one turn?** The first batter who left with two strikes takes a strikeout, and the first pitcher who left with at least two balls and more balls than strikes takes a walk, whatever the count did afterward.
-- **Which situation does a result belong to?** The count and the bases just before the pitch that ended the turn. That holds for a player who had already left, too, so a batter who left at 0-2 can have a strikeout at 3-2.
-- **Whose are the pitches of an interrupted turn?** Each stays with the batter who saw it and the pitcher who threw it, even when the result goes to someone else.
-- **Should a file with no games be refused?** It's accepted, and adds nothing. So a file that was emptied, or cut short between games, isn't noticed.
-- **How far should the scorer be trusted?** A hit, a sacrifice or interference counts as written, even where the official rules would take it away because a runner is out, as in `home_run 1x` with two outs. An automatic runner may start any inning. The score isn't kept, so a game isn't checked for ending too early or too late.
+None.
 
 ## Rules that must always hold
 1. Every completed turn belongs to exactly one batter and one pitcher.
@@ -18,11 +14,15 @@
 8. A refused file changes nothing: neither the totals nor the counted game IDs.
 
 ## Other rules
+- When several players leave one turn, the first who qualifies is charged, whatever the count did afterward.
+- A result belongs to the count and the bases just before the pitch that ended the turn. That holds for a player who had already left, too, so a batter who left at 0-2 can have a strikeout at 3-2.
+- Each pitch stays with the batter who saw it and the pitcher who threw it, even when the result goes to someone else.
 - An intentional walk is a walk, so a departed pitcher can be charged with it. A hit batter isn't one.
 - An intentional walk, an automatic ball and an automatic strike aren't counted as pitches.
 - A third out on ball four doesn't undo the walk, since that turn was completed.
 - If a batter is replaced and a runner then makes the third out, the substitute leads off next inning, and the first batter can't be charged any more.
 - A game may end at any point. An unfinished turn's pitches count, and it records no plate appearance.
+- A file with no games is accepted, and adds nothing.
 - A game ID that has already been counted, or that comes twice in one file, is refused, so that no game counts twice.
 - A file with a bad line, or a game with no `end`, is refused whole. The command stops, and prints no statistics.
 - A batting order has nine different players. Batting out of order can't be written.

@@ -45,6 +45,16 @@ Otherwise names match byte for byte, and there's no roster to check them against
 - **Without a move,** the batter goes where the result puts him, everyone scores on a home run, and forced runners move up on a walk, a hit batter or interference. Other runners stay.
 - **After a `sub` takes the current pitcher out of the order,** his team needs a `pitcher` line before its next call in the field. Until then every such call is refused, though other lines are taken and the game may end. The line may name the same man, as for a two-way player who pitches on. If the `pitcher` line came before the `sub`, nothing more is needed.
 
+### How far the scorer is trusted
+
+A line is refused if it can't follow the lines before it. Beyond that, the file is taken at its word:
+
+- A hit, a sacrifice or interference counts as written, even where the official rules would take it away because a runner is out. `home_run 1x` with two outs is a home run.
+- An automatic runner may start any inning, even the first.
+- The score isn't kept, so a game isn't checked for ending too early or too late.
+- A file that was emptied, or cut short between games, is accepted.
+- A forgotten `pitcher` line is noticed only if a `sub` took the pitcher out of the order. So it never is for a pitcher who doesn't bat.
+
 ## The library
 
 To use it in your own project, run `stet add DIR club/splits` there, where DIR is this folder and `club` is any scope that you like. [splits.stet](splits.stet) lists the types.

@@ -275,3 +275,14 @@ test "a file that is spoiled or cut short at any line changes nothing, and can t
   archive.add_file(games)
   expect archive == archive_of(earlier + games)
 }
+
+test "a home run counts as written, even if a runner makes the third out on it" {
+  archive = archive_of(game_file("1", "out, out, single, home_run 1x"))
+  expect archive.total(:batter, "a4").count(:result(:home_run)) == 1
+}
+
+test "names that differ only in case are two players" {
+  archive = archive_of(pitchers_bat("g1", "out, single, sub away cal Ben, out"))
+  expect archive.turns_and_hits("ben") == (1, 1)
+  expect archive.turns_and_hits("Ben") == (1, 0)
+}
