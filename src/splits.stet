@@ -141,11 +141,11 @@ fn Splits.record(edit self, matchup: Matchup, situation: Situation, stat: Stat) 
 }
 
 // Credits that are set aside, to be added to the totals together or not at all. Summing a few apart
-// and merging them would be slow, and listing a season's would take too much memory, so the list is
-// summed each time that it gets long.
+// and merging them would be slow, and listing a season's would take too much memory, so the first
+// credits are listed, and any after those are summed.
 internal type Batch {
-  summed: Splits = Splits(),
   listed: List<Credit> = [],
+  summed: Splits = Splits(),
   pub readonly added: ProofOnly<List<Credit>> = proof_only([]),
 }
   claim every role: Role, player: Player, situation: Situation, stat: Stat {
@@ -161,18 +161,14 @@ internal fn Batch.add(edit self, take credit: Credit) {
   claim @added == old @added + [old credit]
 
   @added = proof_only(@added + [credit])
-  @listed.push(credit)
-  if @listed.size >= longest_list {
-    @summed.add_all(@listed)
-    @listed.clear()
-  }
+  if @listed.size < longest_list { @listed.push(credit) } else { @summed.add(credit) }
 }
 
 internal fn Splits.add_batch(edit self, batch: Batch) {
   claim @is_sum_of(old self, batch.added)
 
-  @merge(batch.summed)
   @add_all(batch.listed)
+  @merge(batch.summed)
 }
 
 spec fn one_if(condition: Bool) -> Int {

@@ -46,7 +46,7 @@ fn sample_credit(number: Int) -> Credit {
 }
 
 test "a batch of any length adds what its credits would, one by one" {
-  size = each(0, 1, longest_list - 1, longest_list, 2 * longest_list + 1)
+  size = each(0, 1, longest_list - 1, longest_list, longest_list + 1, 2 * longest_list + 1)
   var batched = Splits(), one_by_one = Splits(), batch = Batch()
   for number in 0..10 {
     batched.add(sample_credit(number))
@@ -60,5 +60,5 @@ test "a batch of any length adds what its credits would, one by one" {
 
   batched.add_batch(batch)
   expect batched == one_by_one
-  expect batch.listed.size < longest_list
+  expect batch.listed.size == min(size, longest_list)
 }
