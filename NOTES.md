@@ -11,12 +11,19 @@ None.
 5. A player's results by situation add up to his totals.
 6. An impossible event is reported, and changes nothing.
 7. A pitcher who was taken out of the order is credited with no later pitch until a `pitcher` line names him.
-8. A refused file changes nothing: neither the totals nor the counted game IDs.
+8. A refused file changes nothing: neither any row of the totals nor the counted game IDs.
+9. With `--through`, a pitch or a result counts exactly once in each row that its turn had passed through by then, and in no other.
+10. With `--by count --through`, the `0-0` row equals Total in every column.
+11. Without `--through`, a group is the sum of its situations. So `Batter ahead`, `Even` and `Pitcher ahead` add up to Total, and so do `Bases empty` and `Runners on`.
 
 ## Other rules
 - When several players leave one turn, the first who qualifies is charged, whatever the count did afterward.
-- A result belongs to the count and the bases just before the pitch that ended the turn. That holds for a player who had already left, too, so a batter who left at 0-2 can have a strikeout at 3-2.
+- Without `--through`, a result belongs to the count and the bases just before the pitch that ended the turn. That holds for a player who had already left, too, so a batter who left at 0-2 can have a strikeout at 3-2.
 - Each pitch stays with the batter who saw it and the pitcher who threw it, even when the result goes to someone else.
+- A turn passes through the count and bases just before each of its calls, whether or not the call is a pitch. It doesn't pass through a situation in which no call is made.
+- A substitution doesn't restart what a turn has passed through, and `--through` doesn't change who is credited. So a player can have figures in rows from before he came in, or after he left.
+- A batter who starts fresh has passed through nothing. His unfinished turn's pitches stay in its rows.
+- A row with no pitch and no result is left out of every table.
 - An intentional walk is a walk, so a departed pitcher can be charged with it. A hit batter isn't one.
 - An intentional walk, an automatic ball and an automatic strike aren't counted as pitches.
 - A third out on ball four doesn't undo the walk, since that turn was completed.
