@@ -8,6 +8,7 @@ import ./src/games
 import ./src/impossible
 import ./src/notation
 import ./src/runners
+import ./src/situations
 import ./src/splits
 import ./src/stats
 import ./src/teams
@@ -46,7 +47,7 @@ pub type Strikes = baseball.Strikes
 
 // Who is credited with a play.
 pub type Credit = games.Credit
-pub type Situation = games.Situation
+pub type Situation = situations.Situation
 pub type Matchup = baseball.Matchup
 pub type Appearance = games.Appearance
 pub type Outcome = baseball.Outcome
@@ -55,6 +56,9 @@ pub type Outcome = baseball.Outcome
 pub type Splits = splits.Splits
 pub type Role = splits.Role
 pub type Breakdown = splits.Breakdown
+pub type Grouping = situations.Grouping
+pub type Row = situations.Row
+pub type Group = situations.Group
 pub type Line = stats.Line
 pub type Stat = stats.Stat
 pub type Rate = stats.Rate

@@ -1,6 +1,6 @@
 import ./baseball { Count }
-import ./games { Situation }
 import ./runners { Bases }
+import ./situations { Situation }
 import ./stats { Line }
 
 const lineups =

@@ -2,6 +2,7 @@
 import ./baseball { Call, Count, Matchup, Outcome, Player }
 import ./impossible { Impossible }
 import ./runners { Bases, Field, Move }
+import ./situations { Situation }
 import ./teams { Lineup, Team }
 import ./turns { Departure, Turn }
 
@@ -19,8 +20,6 @@ pub type Event =
   | runners(moves: List<Move>)  // Between pitches, as on a pickoff or a balk.
   | substitution(side: Side, leaving: Player, entering: Player)
   | pitching_change(side: Side, entering: Player)
-
-pub data Situation { count: Count, bases: Bases }
 
 pub data Appearance { outcome: Outcome, charged: Matchup }
 

@@ -1,6 +1,7 @@
 // Adds up credits by player and situation, over any number of games.
 import ./baseball { Matchup, Player }
-import ./games { Credit, Situation }
+import ./games { Credit }
+import ./situations { Row, Situation }
 import ./stats { Line, Stat }
 
 pub type Role = batter | pitcher
@@ -39,6 +40,20 @@ fn Breakdown.merge(edit self, other: Breakdown) {
     @total.merge(line)
     @by_situation.get_or_insert(situation, Line.empty()).merge(line)
   }
+}
+
+// Returns the pitches that were thrown in the row's situations, and the results that came in them.
+pub fn Breakdown.within(self, row: Row) -> Line {
+  sum_where(@by_situation, situation => row.has(situation))
+}
+
+fn sum_where<K: Key>(lines: Map<K, Line>, is_wanted: pure fn(K) -> Bool) -> Line {
+  var sum = Line.empty()
+  for key, line in lines {
+    if is_wanted(key) { sum.merge(line) }
+  }
+
+  sum
 }
 
 // Merges the situations that have the same key, as in `grouped(situation => situation.count)`.

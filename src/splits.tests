@@ -1,6 +1,7 @@
 import ./baseball { Count, Outcome }
 import ./games { Appearance }
 import ./runners { Bases }
+import ./situations { Grouping }
 
 const two_strikes = Situation { count: Count { strikes: 2 }, bases: Bases {} }
 
@@ -33,6 +34,14 @@ test "a group holds just the situations with its key" (pitches: List<Situation>)
   expect Set.of(groups.keys()) == Set.of(pitches.map(situation => situation.count))
   for count, line in groups {
     expect line.count(:pitch) == pitches.count(situation => situation.count == count)
+  }
+}
+
+test "a row holds just its own situations" (pitches: List<Situation>) {
+  var breakdown = Breakdown {}
+  for situation in pitches { breakdown.record(situation, :pitch) }
+  for row in each(Grouping.all).rows() {
+    expect breakdown.within(row).count(:pitch) == pitches.count(situation => row.has(situation))
   }
 }
 

@@ -1,0 +1,56 @@
+// The count and the bases, and the rows of a table that they fall in.
+import ./baseball { Count }
+import ./runners { Bases }
+
+pub data Situation { count: Count, bases: Bases }
+
+// These overlap, and mean the same for a batter and for a pitcher.
+pub table Group    | title: Str {
+  batter_ahead     | "Batter ahead"
+  even             | "Even"
+  pitcher_ahead    | "Pitcher ahead"
+  two_strikes      | "Two strikes"
+  bases_empty      | "Bases empty"
+  runners_on       | "Runners on"
+  scoring_position | "Scoring position"
+}
+
+// A row of a table stands for one situation or several.
+pub type Row = situation(Situation) | count(Count) | bases(Bases) | group(Group)
+
+pub fn Row.has(self, situation: Situation) -> Bool {
+  Situation { count, bases } = situation
+  match self {
+    :situation(own) => own == situation
+    :count(own) => own == count
+    :bases(own) => own == bases
+    :group(:batter_ahead) => count.balls > count.strikes
+    :group(:even) => count.balls == count.strikes
+    :group(:pitcher_ahead) => count.balls < count.strikes
+    :group(:two_strikes) => count.strikes == 2
+    :group(:bases_empty) => bases == Bases {}
+    :group(:runners_on) => bases != Bases {}
+    :group(:scoring_position) => bases.second or bases.third
+  }
+}
+
+pub type Grouping = situation | count | bases | group
+
+// Returns all of a table's rows, in the order that they're printed.
+pub fn Grouping.rows(self) -> List<Row> {
+  match self {
+    :situation => all_situations.map(situation => Row.situation(situation))
+    :count => all_counts.map(count => Row.count(count))
+    :bases => all_bases.map(bases => Row.bases(bases))
+    :group => Group.all.map(group => Row.group(group))
+  }
+}
+
+const all_counts = List.filled_by(12, index => Count { balls: index / 3, strikes: index % 3 })
+
+const all_bases = List.filled_by(8, index => {
+  Bases { first: index >= 4, second: index % 4 >= 2, third: index % 2 == 1 }
+})
+
+const all_situations =
+  all_counts.flat_map(count => all_bases.map(bases => Situation { count, bases }))
