@@ -10,6 +10,8 @@ pub type Line { pitches: Int = 0, results: [Int; outcome_count] = [0; outcome_co
 
 pub fn Line.empty() -> Line { Line {} }
 
+pub fn Line.is_empty(self) -> Bool { self == Line {} }
+
 pub fn Line.count(self, stat: Stat) -> Int {
   match stat {
     :pitch => @pitches

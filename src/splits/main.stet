@@ -1,9 +1,9 @@
-// splits PLAYER FILE... [--by situation|count|bases]
+// splits PLAYER FILE... [--by situation|count|bases|group]
 import cli
 import io
-import splits { Archive }
+import splits { Archive, Grouping }
 import system
-import ./reports { Grouping }
+import ./reports
 
 // Replays game files, and prints a player's statistics by count and base situation.
 data Options {

@@ -140,3 +140,41 @@ test "a forgotten pitcher line is reported, and nothing is printed" with scenari
     )
   })
 }
+
+// Runs the command on one game, whose events are separated by slashes, and returns what it prints.
+fn printed(arguments: Str, events: Str) -> Text {
+  write_file(
+    "g1.game",
+    """
+      game g1
+      away abe ben cal dan eli fox gus hal ian pitcher jon
+      home kit lee max ned oli pat ray sam tom pitcher vic
+      {events.replace(" / ", "\n")}
+      end
+      """,
+  )
+  outcome = run_command("{arguments} g1.game")
+  expect outcome.exit_code == 0 and outcome.stderr == ""
+  outcome.stdout
+}
+
+const steal_at_one_and_one =
+  "top 1 / single / ball / strike / strike 1-2 / ball / ball / single 2-H"
+
+test "a breakdown by group leaves out the empty rows, and counts everything once in Total"
+    with scenarios {
+  with_tool(() => {
+    expect printed("ben --by group", steal_at_one_and_one) == """
+      As a batter
+      Group             Pitches  PA  AB  H  2B  3B  HR  BB  HBP  SO    AVG    OBP    SLG
+      Batter ahead            2   1   1  1   0   0   0   0    0   0  1.000  1.000  1.000
+      Even                    3   0   0  0   0   0   0   0    0   0      -      -      -
+      Pitcher ahead           1   0   0  0   0   0   0   0    0   0      -      -      -
+      Two strikes             3   1   1  1   0   0   0   0    0   0  1.000  1.000  1.000
+      Runners on              6   1   1  1   0   0   0   0    0   0  1.000  1.000  1.000
+      Scoring position        3   1   1  1   0   0   0   0    0   0  1.000  1.000  1.000
+      Total                   6   1   1  1   0   0   0   0    0   0  1.000  1.000  1.000
+
+      """
+  })
+}

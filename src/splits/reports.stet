@@ -1,8 +1,6 @@
 // Lays out a player's breakdown as a table.
-import splits { Bases, Breakdown, Line, Player, Role, Situation, Splits }
+import splits { Bases, Breakdown, Count, Grouping, Line, Player, Role, Row, Splits }
 import unicode
-
-pub type Grouping = situation | count | bases
 
 // Returns a table for each role that the player had, or none if he has no statistics.
 pub fn report(splits: Splits, player: Player, grouping: Grouping) -> Text? {
@@ -15,13 +13,13 @@ pub fn report(splits: Splits, player: Player, grouping: Grouping) -> Text? {
 }
 
 fn format_breakdown(breakdown: Breakdown, grouping: Grouping) -> Text {
-  groups = breakdown.grouped(situation => label(situation, grouping))
-  var rows: List<List<Text>> = [row(heading(grouping), column => column.title)]
-  for group in groups.entry_list().sorted_by(group => group.key[..]) {
-    rows.push(row(group.key, column => cell(group.value, column)))
+  var rows: List<List<Text>> = [cells(heading(grouping), column => column.title)]
+  for row in grouping.rows() {
+    line = breakdown.within(row)
+    if not line.is_empty() { rows.push(cells(label(row), column => cell(line, column))) }
   }
 
-  rows.push(row("Total", column => cell(breakdown.total, column)))
+  rows.push(cells("Total", column => cell(breakdown.total, column)))
   unicode.format_table(
     rows,
     [unicode.Align.left] + List.filled(Column.all.size, unicode.Align.right),
@@ -32,26 +30,35 @@ table heading(grouping: Grouping) -> Str {
   :situation => "Situation"
   :count     => "Count"
   :bases     => "Bases"
+  :group     => "Group"
 }
 
 // "3-2 1.3" is a full count with runners on first and third.
-fn label(situation: Situation, grouping: Grouping) -> Text {
-  spec digits = ["0", "1", "2", "3"]
-  spec count_name = digits[situation.count.balls] + "-" + digits[situation.count.strikes]
-  claim result == match grouping {
-    :situation => count_name + " " + name_of(situation.bases)
-    :count => count_name
-    :bases => name_of(situation.bases)
+fn label(row: Row) -> Text {
+  claim result == match row {
+    :situation(situation) => name_of_count(situation.count) + " " + name_of(situation.bases)
+    :count(count) => name_of_count(count)
+    :bases(bases) => name_of(bases)
+    :group(group) => group.title
   }
 
-  Situation { count, bases } = situation
-  count_label = "{count.balls}-{count.strikes}"
-  bases_label = mark(bases.first, "1") + mark(bases.second, "2") + mark(bases.third, "3")
-  match grouping {
-    :situation => "{count_label} {bases_label}"
-    :count => count_label
-    :bases => bases_label
+  match row {
+    :situation(situation) => "{count_label(situation.count)} {bases_label(situation.bases)}"
+    :count(count) => count_label(count)
+    :bases(bases) => bases_label(bases)
+    :group(group) => group.title
   }
+}
+
+fn count_label(count: Count) -> Text { "{count.balls}-{count.strikes}" }
+
+fn bases_label(bases: Bases) -> Text {
+  mark(bases.first, "1") + mark(bases.second, "2") + mark(bases.third, "3")
+}
+
+spec fn name_of_count(count: Count) -> Str {
+  digits = ["0", "1", "2", "3"]
+  digits[count.balls] + "-" + digits[count.strikes]
 }
 
 spec fn name_of(bases: Bases) -> Str {
@@ -67,18 +74,13 @@ spec fn name_of(bases: Bases) -> Str {
   }
 }
 
-// Rows are merged by their labels, so two situations share one only if the grouping says so.
-pub proof fn labels_keep_situations_apart(a: Situation, b: Situation) {
-  claim (label(a, :situation) == label(b, :situation)) == (a == b)
-  claim (label(a, :count) == label(b, :count)) == (a.count == b.count)
-  claim (label(a, :bases) == label(b, :bases)) == (a.bases == b.bases)
-}
+pub proof fn labels_keep_rows_apart(a: Row, b: Row) { claim (label(a) == label(b)) == (a == b) }
 
 fn mark(is_occupied: Bool, base: Str) -> Text {
   if is_occupied { base } else { "." }
 }
 
-fn row(first: Str, text: fn(Column) -> Text) -> List<Text> { [copy first] + Column.all.map(text) }
+fn cells(first: Str, text: fn(Column) -> Text) -> List<Text> { [copy first] + Column.all.map(text) }
 
 table Column        | title: Str {
   pitches           | "Pitches"

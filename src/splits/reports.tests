@@ -1,4 +1,4 @@
-import splits { Appearance, Count, Credit, Matchup, Outcome }
+import splits { Appearance, Credit, Matchup, Outcome, Situation }
 
 const matchup = Matchup { batter: "b", pitcher: "p" }
 
@@ -12,7 +12,7 @@ fn printed_rows(splits: Splits, grouping: Grouping) -> List<Text> {
 }
 
 test "each situation has its own row, or is merged into the right one" {
-  grouping = each(Grouping.all)
+  grouping = each(Grouping.situation, Grouping.count, Grouping.bases)
   var splits = Splits(), expected = Map<Text, Int>(), pitches = 0
   for balls in 0..=3 {
     for strikes in 0..=2 {
@@ -24,7 +24,7 @@ test "each situation has its own row, or is merged into the right one" {
         row_name: Text = match grouping {
           :situation => "{balls}-{strikes} {name}"
           :count => "{balls}-{strikes}"
-          :bases => name
+          else => name
         }
 
         expected.get_or_insert(row_name, 0) += pitches
@@ -35,6 +35,25 @@ test "each situation has its own row, or is merged into the right one" {
   expected["Total"] = 96 * 97 / 2
   expect printed_rows(splits, grouping)
     == expected.map((name, count) => "{name} {count} 0 0 0 0 0 0 0 0 0 - - -")
+}
+
+test "the groups come in order, and each counts its situations once" {
+  var splits = Splits()
+  for row in Grouping.situation.rows() {
+    :situation(situation) = row else panic("each of these rows is one situation")
+    splits.add(Credit { situation, pitch: matchup, appearance: none })
+  }
+
+  expect printed_rows(splits, :group).map(row => row.trim_suffix(" 0 0 0 0 0 0 0 0 0 - - -")) == [
+    "Batter ahead 48",
+    "Even 24",
+    "Pitcher ahead 24",
+    "Two strikes 32",
+    "Bases empty 12",
+    "Runners on 84",
+    "Scoring position 72",
+    "Total 96",
+  ]
 }
 
 test "each column shows its own figure" {
