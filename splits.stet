@@ -40,6 +40,7 @@ pub type Field = runners.Field
 pub type Bases = runners.Bases
 pub type Outs = runners.Outs
 pub type Turn = turns.Turn
+pub type Trail = situations.Trail
 pub type Departure = turns.Departure
 pub type Count = baseball.Count
 pub type Balls = baseball.Balls

@@ -2,7 +2,7 @@
 import ./baseball { Call, Count, Matchup, Outcome, Player }
 import ./impossible { Impossible }
 import ./runners { Bases, Field, Move }
-import ./situations { Situation }
+import ./situations { Situation, Trail }
 import ./teams { Lineup, Team }
 import ./turns { Departure, Turn }
 
@@ -25,10 +25,14 @@ pub data Appearance { outcome: Outcome, charged: Matchup }
 
 // What one play adds to the statistics.
 pub data Credit {
-  situation: Situation,     // From just before the play.
-  pitch: Matchup?,          // Who saw and threw the pitch, if there was one.
-  appearance: Appearance?,  // The plate appearance, if the play completed one.
+  situation: Situation,            // From just before the play.
+  pitch: Matchup?,                 // Who saw and threw the pitch, if there was one.
+  appearance: Appearance?,         // The plate appearance, if the play completed one.
+  earlier: Trail = Trail.empty(),  // The situation before each of the turn's earlier calls.
 }
+
+// Returns what the turn has passed through, up to and including this play.
+pub fn Credit.trail(self) -> Trail { @earlier.plus(@situation) }
 
 pub type Game {
   pub readonly away: Team,
@@ -37,7 +41,7 @@ pub type Game {
   pub readonly field: Field? = none,                             // It's none between halves.
   pub readonly turn: Turn = Turn {},
 }
-  // Neither a count nor a departed player is carried into the next half-inning.
+  // No count, trail or departed player is carried into the next half-inning.
   claim if @field is none { @turn == Turn {} }
   // Nobody plays for both teams at once.
   claim not @home.is_playing(@away.pitcher)
@@ -191,6 +195,7 @@ spec fn is_right_credit(before: Game, event: Event, given: Credit?) -> Bool {
   credit = given else return false
   credit.situation.count == before.turn.count
     and credit.situation.bases == before.field?.bases
+    and credit.earlier == before.turn.trail
     and credit.pitch == (if call.is_pitch() { before.matchup() } else { none })
     and match before.turn.count.after(call) {
       :continues(_) => credit.appearance is none
@@ -200,12 +205,15 @@ spec fn is_right_credit(before: Game, event: Event, given: Credit?) -> Bool {
     }
 }
 
-// The turn remembers each batter and pitcher who leaves it, and nobody else, until it's over.
+// Until it's over, the turn remembers each batter and pitcher who leaves it, and the situation
+// before each of its calls, and nothing else.
 spec fn is_right_turn(before: Game, event: Event, after: Game) -> Bool {
   if after.field is none { return after.turn == Turn {} }
   if event is :play(call, _) {
     :continues(count) = before.turn.count.after(call) else return after.turn == Turn {}
-    return after.turn == Turn { ..before.turn, count }
+    field = before.field else return false
+    trail = before.turn.trail.plus(Situation { count: before.turn.count, bases: field.bases })
+    return after.turn == Turn { ..before.turn, count, trail }
   }
 
   Matchup { batter, pitcher } = before.matchup()
@@ -215,6 +223,7 @@ spec fn is_right_turn(before: Game, event: Event, after: Game) -> Bool {
   pitcher_leaves =
     event is :pitching_change(team, named) and team != before.half.batting and named != pitcher
   after.turn.count == count
+    and after.turn.trail == before.turn.trail
     and after.turn.departed_batters
       == before.turn.departed_batters
         + (if batter_leaves { [Departure { player: batter, count }] } else { [] })
@@ -306,10 +315,12 @@ fn Game.play(edit self, call: Call, moves: [Move]) -> Credit {
     appearance: outcome.map(ending => {
       Appearance { outcome: ending, charged: @turn.charged(ending, matchup) }
     }),
+    earlier: @turn.trail,
   }
 
   if progress is :continues(count) {
     @turn.count = count
+    @turn.trail = credit.trail()
   } else {
     @turn = Turn {}
     edit batting = if @half.batting == :away { @away } else { @home }

@@ -26,6 +26,16 @@ fn charged(outcome: Outcome, batter: Str, pitcher: Str) -> Appearance {
   Appearance { outcome, charged: Matchup { batter, pitcher } }
 }
 
+// The counts are written as (balls, strikes).
+fn trail_of(counts: [(Int, Int)], bases: Bases = Bases {}) -> Trail {
+  var trail = Trail.empty()
+  for (balls, strikes) in counts {
+    trail = trail.plus(Situation { count: Count { balls, strikes }, bases })
+  }
+
+  trail
+}
+
 const caught_stealing: List<Move> = [Move { runner: :first, fate: :out }]
 
 test "a result belongs to the situation before its pitch" {
@@ -34,7 +44,20 @@ test "a result belongs to the situation before its pitch" {
     situation: Situation { count: Count { balls: 1, strikes: 1 }, bases: Bases { second: true } },
     pitch: Matchup { batter: "a2", pitcher: "hp" },
     appearance: charged(:home_run, "a2", "hp"),
+    earlier: trail_of([(0, 0), (1, 0)], Bases { second: true }),
   }
+}
+
+test "a turn passes through the situation before each call, and no other" {
+  var game = started()
+  _ = game.pitch([:single])
+  _ = game.apply(:runners(caught_stealing))
+  _ = game.pitch([:automatic_ball, :strike])
+  _ = game.apply(:substitution(:away, "a2", "x"))
+  _ = game.apply(:pitching_change(:home, "y"))
+  expect game.pitch([:foul, :foul, :foul, :out]).trail()
+    == trail_of([(0, 0), (1, 0), (1, 1), (1, 2)])
+  expect game.pitch([:ball]).trail() == trail_of([(0, 0)])
 }
 
 test "the strikeout is the first batter's, and the pitch is his substitute's" {
@@ -67,7 +90,10 @@ test "changes away from the plate don't touch the turn" {
   _ = game.apply(:substitution(:away, "a2", "x"))
   _ = game.apply(:substitution(:home, "h1", "y"))
   _ = game.apply(:pitching_change(:away, "z"))
-  expect game.turn == Turn { count: Count { balls: 3, strikes: 2 } }
+  expect game.turn == Turn {
+    count: Count { balls: 3, strikes: 2 },
+    trail: trail_of([(0, 0), (0, 1), (0, 2), (1, 2), (2, 2)]),
+  }
 }
 
 test "after a runner's third out, the batter starts fresh next inning" {

@@ -1,8 +1,38 @@
-// The count and the bases, and the rows of a table that they fall in.
+// The situations that a turn meets, and the rows of a table that they fall in.
 import ./baseball { Count }
 import ./runners { Bases }
 
 pub data Situation { count: Count, bases: Bases }
+
+// The situations that a turn has passed through, as a set. Every credit carries one, so it's kept
+// small: a byte for each count, with a bit for each way that the bases can be filled.
+pub type Trail { bits: [u8; 12] = [0; 12] }
+
+pub Trail is Equal
+
+pub fn Trail.empty() -> Trail {
+  claim every situation: Situation { not result.has(situation) }
+
+  Trail {}
+}
+
+pub fn Trail.has(self, situation: Situation) -> Bool {
+  (@bits[byte_for(situation.count)] & bit_for(situation.bases)) != 0
+}
+
+pub fn Trail.plus(self, situation: Situation) -> Trail {
+  claim every other: Situation { result.has(other) == (@has(other) or other == situation) }
+
+  var bits = @bits
+  bits[byte_for(situation.count)] |= bit_for(situation.bases)
+  Trail { bits }
+}
+
+fn byte_for(count: Count) -> Int { 3 * count.balls + count.strikes }
+
+fn bit_for(bases: Bases) -> u8 {
+  u8(1) << (4 * Int(bases.first) + 2 * Int(bases.second) + Int(bases.third))
+}
 
 // These overlap, and mean the same for a batter and for a pitcher.
 pub table Group    | title: Str {

@@ -26,3 +26,9 @@ test "a situation is in just one row of each other table" (situation: Situation)
   )
   expect grouping.rows().filter(row => row.has(situation)) == [own]
 }
+
+test "a trail has just the situations that were added to it" (added: List<Situation>) {
+  var trail = Trail.empty()
+  for situation in added { trail = trail.plus(situation) }
+  for situation in all_situations { expect trail.has(situation) == added.has(situation) }
+}

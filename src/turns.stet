@@ -1,5 +1,6 @@
 // A turn at bat, and who is charged with it when players leave partway through.
 import ./baseball { Count, Matchup, Outcome, Player }
+import ./situations { Trail }
 
 // A player who was replaced during the turn, and the count at that moment.
 pub data Departure { player: Player, count: Count }
@@ -9,6 +10,7 @@ pub data Turn {
   count: Count = Count {},
   departed_batters: List<Departure> = [],
   departed_pitchers: List<Departure> = [],
+  trail: Trail = Trail.empty(),  // The situation before each of its calls so far.
 }
 
 fn batter_keeps_strikeout(count: Count) -> Bool {
