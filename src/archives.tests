@@ -1,6 +1,7 @@
-import ./baseball { Count }
+import ./baseball { Call, Count }
+import ./games { Half }
 import ./runners { Bases }
-import ./situations { Situation }
+import ./situations { Grouping, Situation }
 import ./stats { Line }
 
 const lineups =
@@ -285,4 +286,41 @@ test "names that differ only in case are two players" {
   archive = archive_of(pitchers_bat("g1", "out, single, sub away cal Ben, out"))
   expect archive.turns_and_hits("ben") == (1, 1)
   expect archive.turns_and_hits("Ben") == (1, 0)
+}
+
+// Returns the batter's pitches and plate appearances through each count that has any.
+fn through_counts(splits: Splits, player: Str) -> List<Text> {
+  breakdown = splits.breakdown(:batter, player) else panic("he batted")
+  Grouping.count.rows().filter_map(row => {
+    line = breakdown.through(row)
+    :count(count) = row else panic("each of these rows is one count")
+    if line.is_empty() { return none }
+    "{count.balls}-{count.strikes}: {line.count(:pitch)} {line.plate_appearances()}"
+  })
+}
+
+test "single events and whole files pass through the same rows, and a refused file changes none" {
+  calls: List<Call> = [:strike, :strike, :foul, :foul, :ball, :double]
+  var replay = Splits()
+  var game = Game(
+    Lineup { order: ["a1", "a2", "a3", "a4", "a5", "a6", "a7", "a8", "a9"], pitcher: "ap" },
+    Lineup { order: ["h1", "h2", "h3", "h4", "h5", "h6", "h7", "h8", "h9"], pitcher: "hp" },
+  )
+  _ = game.apply(:half_inning(Half { inning: 1, batting: :away }, false))
+  for call in calls {
+    replay.add(game.apply(:play(call, [])) else panic("a play gives a credit"))
+  }
+
+  expect through_counts(replay, "a1") == ["0-0: 6 1", "0-1: 5 1", "0-2: 4 1", "1-2: 1 1"]
+
+  var archive = archive_of(game_file("g1", "strike, strike, foul, foul, ball, double"))
+  expect archive.splits == replay
+
+  contents = game_file("g2", "ball, single") + game_file("g3", "dubble")
+  expect archive.add_file(contents) fails _
+  expect archive.splits == replay
+
+  archive.add_file(contents.replace("dubble", "double"))
+  expect through_counts(archive.splits, "a1")
+    == ["0-0: 9 3", "0-1: 5 1", "0-2: 4 1", "1-0: 1 1", "1-2: 1 1"]
 }

@@ -3,8 +3,10 @@
 import random
 import ./archives { Archive, BadLine }
 import ./baseball { Call, Outcome }
+import ./runners { Bases }
+import ./situations { Grouping, Row }
 import ./splits { Role }
-import ./stats { Stat }
+import ./stats { Line, Stat }
 
 const sides: List<Text> = ["away", "home"]
 
@@ -15,6 +17,9 @@ type Figures = Map<Text, Int>
 type Scorekeeper {
   file: Text = "",
   figures: Figures = Map(),
+  // The same by row, as in "batter away3 through Two strikes strikeout".
+  row_figures: Figures = Map(),
+  rows_passed: Set<Text> = Set(),
   orders: List<List<Text>> = [],
   pitchers: List<Text> = [],
   owes_pitcher_line: [Bool; 2] = [false; 2],
@@ -65,6 +70,7 @@ fn Scorekeeper.begin_next_game(edit self) {
   self = Scorekeeper {
     file: @file + "end\n",
     figures: @figures,
+    row_figures: @row_figures,
     games: @games,
     substitutes: @substitutes,
     overlaps: @overlaps,
@@ -93,7 +99,20 @@ fn Scorekeeper.note(edit self, what: Str) {
   charged_pitcher = if what == "walk" { @owns_walk else pitcher } else { pitcher }
   place = "{@balls}-{@strikes} {@bases}"
   names = ["batter {charged_batter}", "pitcher {charged_pitcher}"]
-  for name in names { @figures.increment("{name} {place} {what}") }
+  for name in names {
+    @figures.increment("{name} {place} {what}")
+    for row in @rows_now() { @row_figures.increment("{name} within {row} {what}") }
+    for row in @rows_passed { @row_figures.increment("{name} through {row} {what}") }
+  }
+}
+
+fn Scorekeeper.rows_now(self) -> List<Text> {
+  var rows: List<Text> = ["{@balls}-{@strikes} {@bases}", "{@balls}-{@strikes}", "{@bases}"]
+  rows.push(["Pitcher ahead", "Even", "Batter ahead"][(@balls - @strikes).sign() + 1])
+  if @strikes == 2 { rows.push("Two strikes") }
+  rows.push(if @bases.has(true) { "Runners on" } else { "Bases empty" })
+  if @bases[1..].has(true) { rows.push("Scoring position") }
+  rows
 }
 
 fn Scorekeeper.start_fresh(edit self) {
@@ -101,6 +120,7 @@ fn Scorekeeper.start_fresh(edit self) {
   @strikes = 0
   @owns_strikeout = none
   @owns_walk = none
+  @rows_passed.clear()
 }
 
 fn Scorekeeper.witness(edit self, what: Str) {
@@ -199,6 +219,7 @@ fn Scorekeeper.play(edit self, edit rng: random.Rng, call: Str) {
   }
 
   @file += call
+  @rows_passed.extend(@rows_now())
   is_thrown = call is not "automatic_ball" | "automatic_strike" | "intentional_walk"
   if is_thrown { @note("pitch") }
 
@@ -311,22 +332,60 @@ fn Scorekeeper.take_step(edit self, edit rng: random.Rng) {
 fn library_figures(file: Str, players: [Text]) -> Figures {
   var archive = Archive(), figures: Figures = Map()
   archive.add_file(file)
-  stats = [Stat.pitch] + Outcome.all.map(outcome => Stat.result(outcome))
   for player in players {
     for role in Role.all {
       breakdown = archive.splits.breakdown(role, player) else continue
       for situation, line in breakdown.by_situation {
-        bases = [situation.bases.first, situation.bases.second, situation.bases.third]
-        place = "{situation.count.balls}-{situation.count.strikes} {bases}"
-        for stat in stats.filter(stat => line.count(stat) > 0) {
-          what = if stat is :result(outcome) { outcome.name } else { "pitch" }
-          figures["{role.name} {player} {place} {what}"] = line.count(stat)
-        }
+        add_figures(edit figures, "{role.name} {player} {name_of(:situation(situation))}", line)
       }
     }
   }
 
   figures
+}
+
+fn name_of(row: Row) -> Text {
+  match row {
+    :situation(situation) =>
+      name_of(:count(situation.count)) + " " + name_of(:bases(situation.bases))
+    :count(count) => "{count.balls}-{count.strikes}"
+    :bases(Bases { first, second, third }) => "{[first, second, third]}"
+    :group(group) => group.title
+  }
+}
+
+fn library_row_figures(file: Str, players: [Text]) -> Figures {
+  var archive = Archive(), figures: Figures = Map()
+  archive.add_file(file)
+  rows = Grouping.all.flat_map(grouping => grouping.rows())
+  for player in players {
+    for role in Role.all {
+      breakdown = archive.splits.breakdown(role, player) else continue
+      for row in rows {
+        add_figures(
+          edit figures,
+          "{role.name} {player} within {name_of(row)}",
+          breakdown.within(row),
+        )
+        add_figures(
+          edit figures,
+          "{role.name} {player} through {name_of(row)}",
+          breakdown.through(row),
+        )
+      }
+    }
+  }
+
+  figures
+}
+
+fn add_figures(edit figures: Figures, prefix: Str, line: Line) {
+  if line.is_empty() { return }
+  stats = [Stat.pitch] + Outcome.all.map(outcome => Stat.result(outcome))
+  for stat in stats.filter(stat => line.count(stat) > 0) {
+    what = if stat is :result(outcome) { outcome.name } else { "pitch" }
+    figures["{prefix} {what}"] = line.count(stat)
+  }
 }
 
 const seed_count = 400
@@ -337,11 +396,20 @@ fn scored(seed: Int) -> Scorekeeper {
   keeper
 }
 
+fn Scorekeeper.players(self) -> List<Text> {
+  starters = Scorekeeper().orders.flat_map(order => order)
+  starters + List.filled_by(@substitutes, index => "substitute{index + 1}")
+}
+
 test "the library agrees with a plain scorekeeper" {
   keeper = scored(each(0..seed_count))
-  starters = Scorekeeper().orders.flat_map(order => order)
-  players = starters + List.filled_by(keeper.substitutes, index => "substitute{index + 1}")
-  expect library_figures(keeper.file + "end\n", players) == keeper.figures
+  expect library_figures(keeper.file + "end\n", keeper.players()) == keeper.figures
+}
+
+test "the library agrees with the scorekeeper on every row, within it and through it" {
+  set_time_limit(120s)
+  keeper = scored(each(0..seed_count))
+  expect library_row_figures(keeper.file + "end\n", keeper.players()) == keeper.row_figures
 }
 
 test "any call in place of a pitcher line that's owed is refused on its line" {

@@ -64,6 +64,10 @@ pub fn Row.has(self, situation: Situation) -> Bool {
   }
 }
 
+pub fn Row.situations(self) -> List<Situation> {
+  all_situations.filter(situation => @has(situation))
+}
+
 pub type Grouping = situation | count | bases | group
 
 // Returns all of a table's rows, in the order that they're printed.

@@ -1,7 +1,7 @@
 // Adds up credits by player and situation, over any number of games.
 import ./baseball { Matchup, Player }
 import ./games { Credit }
-import ./situations { Row, Situation }
+import ./situations { Row, Situation, Trail }
 import ./stats { Line, Stat }
 
 pub type Role = batter | pitcher
@@ -10,12 +10,14 @@ pub type Role = batter | pitcher
 pub type Breakdown {
   pub readonly total: Line = Line.empty(),
   pub readonly by_situation: Map<Situation, Line> = Map(),
+  // Each pitch and result is here once, under all that its turn had passed through by then.
+  by_trail: Map<Trail, Line> = Map(),
 }
   claim every stat: Stat {
     @total.count(stat) == @by_situation.values().sum(line => line.count(stat))
   }
 
-fn Breakdown.record(edit self, situation: Situation, stat: Stat) {
+fn Breakdown.record(edit self, situation: Situation, trail: Trail, stat: Stat) {
   claim every place: Situation, other: Stat {
     @tally(place, other)
       == (old self).tally(place, other) + one_if(place == situation and other == stat)
@@ -23,6 +25,7 @@ fn Breakdown.record(edit self, situation: Situation, stat: Stat) {
 
   @total.record(stat)
   @by_situation.get_or_insert(situation, Line.empty()).record(stat)
+  @by_trail.get_or_insert(trail, Line.empty()).record(stat)
 }
 
 fn Breakdown.merge(edit self, other: Breakdown) {
@@ -40,11 +43,20 @@ fn Breakdown.merge(edit self, other: Breakdown) {
     @total.merge(line)
     @by_situation.get_or_insert(situation, Line.empty()).merge(line)
   }
+
+  for trail, line in other.by_trail { @by_trail.get_or_insert(trail, Line.empty()).merge(line) }
 }
 
 // Returns the pitches that were thrown in the row's situations, and the results that came in them.
 pub fn Breakdown.within(self, row: Row) -> Line {
   sum_where(@by_situation, situation => row.has(situation))
+}
+
+// Returns the pitches and results that came once their turn had been in one of the row's
+// situations. A turn passes through several rows, so these lines don't add up to the total.
+pub fn Breakdown.through(self, row: Row) -> Line {
+  situations = row.situations()
+  sum_where(@by_trail, trail => situations.any(situation => trail.has(situation)))
 }
 
 fn sum_where<K: Key>(lines: Map<K, Line>, is_wanted: pure fn(K) -> Bool) -> Line {
@@ -110,9 +122,10 @@ pub fn Splits.add(edit self, credit: Credit) {
         + one_if(situation == credit.situation and is_credited(credit, role, player, stat))
   }
 
-  if credit.pitch is some(matchup) { @record(matchup, credit.situation, :pitch) }
+  trail = credit.trail()
+  if credit.pitch is some(matchup) { @record(matchup, credit.situation, trail, :pitch) }
   if credit.appearance is some(appearance) {
-    @record(appearance.charged, credit.situation, :result(appearance.outcome))
+    @record(appearance.charged, credit.situation, trail, :result(appearance.outcome))
   }
 }
 
@@ -144,15 +157,16 @@ fn Splits.merge(edit self, other: Splits) {
   }
 }
 
-fn Splits.record(edit self, matchup: Matchup, situation: Situation, stat: Stat) {
+fn Splits.record(edit self, matchup: Matchup, situation: Situation, trail: Trail, stat: Stat) {
   claim every role: Role, player: Player, place: Situation, other: Stat {
     @tally(role, player, place, other)
       == (old self).tally(role, player, place, other)
         + one_if(plays(matchup, role, player) and place == situation and other == stat)
   }
 
-  @breakdowns.get_or_insert((:batter, matchup.batter), Breakdown {}).record(situation, stat)
-  @breakdowns.get_or_insert((:pitcher, matchup.pitcher), Breakdown {}).record(situation, stat)
+  @breakdowns.get_or_insert((:batter, matchup.batter), Breakdown {}).record(situation, trail, stat)
+  @breakdowns.get_or_insert((:pitcher, matchup.pitcher), Breakdown {})
+    .record(situation, trail, stat)
 }
 
 // Credits that are set aside, to be added to the totals together or not at all. Summing a few apart

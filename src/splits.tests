@@ -29,7 +29,10 @@ test "a pitch and its result may go to different players" {
 
 test "a group holds just the situations with its key" (pitches: List<Situation>) {
   var breakdown = Breakdown {}
-  for situation in pitches { breakdown.record(situation, :pitch) }
+  for situation in pitches {
+    breakdown.record(situation, Trail.empty().plus(situation), :pitch)
+  }
+
   groups = breakdown.grouped(situation => situation.count)
   expect Set.of(groups.keys()) == Set.of(pitches.map(situation => situation.count))
   for count, line in groups {
@@ -39,7 +42,10 @@ test "a group holds just the situations with its key" (pitches: List<Situation>)
 
 test "a row holds just its own situations" (pitches: List<Situation>) {
   var breakdown = Breakdown {}
-  for situation in pitches { breakdown.record(situation, :pitch) }
+  for situation in pitches {
+    breakdown.record(situation, Trail.empty().plus(situation), :pitch)
+  }
+
   for row in each(Grouping.all).rows() {
     expect breakdown.within(row).count(:pitch) == pitches.count(situation => row.has(situation))
   }
@@ -51,6 +57,8 @@ fn sample_credit(number: Int) -> Credit {
     situation: Situation { count: Count { balls: number % 4 }, bases: Bases {} },
     pitch: matchup,
     appearance: Appearance { outcome: Outcome.all[number % Outcome.all.size], charged: matchup },
+    earlier: Trail.empty()
+      .plus(Situation { count: Count { strikes: number % 3 }, bases: Bases {} }),
   }
 }
 
