@@ -12,7 +12,7 @@ stet add "$library" club/splits
 
 cp "$library/examples/short.game" src/
 cat > src/main.stet <<'END'
-import club/splits { Archive }
+import club/splits { Archive, Count }
 
 const short_game: [u8] = embed "short.game"
 
@@ -26,12 +26,16 @@ fn main() {
 
   ben = archive.splits.breakdown(:batter, "ben") else panic("ben batted")
   Console.print("strikeouts: {ben.total.count(:result(:strikeout))}")
+  Console.print("pitches with two strikes: {ben.within(:group(:two_strikes)).count(:pitch)}")
+  Console.print("turns through 0-1: {ben.through(:count(Count { strikes: 1 })).plate_appearances()}")
 }
 END
 stet run > "$scratch/out"
 diff - "$scratch/out" <<'END'
 line 2: a game with this ID has already been counted
 strikeouts: 1
+pitches with two strikes: 0
+turns through 0-1: 1
 END
 
 # The example in README.md runs as it's written.

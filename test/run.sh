@@ -32,6 +32,31 @@ END
 split -a 3 -l 184 season game-
 "$PROGRAM" hp game-* --by bases | diff out -
 
+# So are the rows that its turns passed through.
+"$PROGRAM" hp season --by group --through > out
+diff - out <<'END'
+As a pitcher (passed through)
+Group          Pitches     PA     AB  H  2B  3B  HR  BB  HBP     SO   AVG   OBP   SLG
+Even            196830  65610  65610  0   0   0   0   0    0  65610  .000  .000  .000
+Pitcher ahead   131220  65610  65610  0   0   0   0   0    0  65610  .000  .000  .000
+Two strikes      65610  65610  65610  0   0   0   0   0    0  65610  .000  .000  .000
+Bases empty     196830  65610  65610  0   0   0   0   0    0  65610  .000  .000  .000
+Total           196830  65610  65610  0   0   0   0   0    0  65610  .000  .000  .000
+END
+"$PROGRAM" hp game-* --by group --through | diff out -
+
+# A turn may have any number of fouls, and each counts once in each row.
+{ head -n 4 season; yes foul | head -n 1000000; echo end; } > fouls
+"$PROGRAM" a1 fouls --by count --through > out
+diff - out <<'END'
+As a batter (passed through)
+Count  Pitches  PA  AB  H  2B  3B  HR  BB  HBP  SO  AVG  OBP  SLG
+0-0    1000000   0   0  0   0   0   0   0    0   0    -    -    -
+0-1     999999   0   0  0   0   0   0   0    0   0    -    -    -
+0-2     999998   0   0  0   0   0   0   0    0   0    -    -    -
+Total  1000000   0   0  0   0   0   0   0    0   0    -    -    -
+END
+
 # A fourth out in the last game is refused, and nothing is printed.
 sed '$s/end/out/' season > damaged
 code=0

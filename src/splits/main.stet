@@ -1,4 +1,4 @@
-// splits PLAYER FILE... [--by situation|count|bases|group]
+// splits PLAYER FILE... [--by situation|count|bases|group] [--through]
 import cli
 import io
 import splits { Archive, Grouping }
@@ -10,6 +10,7 @@ data Options {
   player: Text,                     // the player's name, as the files have it
   files: Files,                     // the game files
   grouping: Grouping = :situation,  // what each row stands for
+  through: Bool,                    // count in every row that a turn passed through
 }
 
 type Files = List<cli.File> where it.size > 0
@@ -35,7 +36,7 @@ fn main() -> u8 {
     }
   }
 
-  report = reports.report(archive.splits, options.player, options.grouping)
+  report = reports.report(archive.splits, options.player, options.grouping, options.through)
     else return report_error(
       1,
       "{options.player} has no pitches or plate appearances in these games",

@@ -178,3 +178,132 @@ test "a breakdown by group leaves out the empty rows, and counts everything once
       """
   })
 }
+
+test "a result counts in each row that its turn passed through, and a pitch in those so far"
+    with scenarios {
+  with_tool(() => {
+    events = "top 1 / strike / strike / foul / foul / ball / double"
+    rows = """
+      Count  Pitches  PA  AB  H  2B  3B  HR  BB  HBP  SO    AVG    OBP    SLG
+      0-0          6   1   1  1   1   0   0   0    0   0  1.000  1.000  2.000
+      0-1          5   1   1  1   1   0   0   0    0   0  1.000  1.000  2.000
+      0-2          4   1   1  1   1   0   0   0    0   0  1.000  1.000  2.000
+      1-2          1   1   1  1   1   0   0   0    0   0  1.000  1.000  2.000
+      Total        6   1   1  1   1   0   0   0    0   0  1.000  1.000  2.000
+
+      """
+    expect printed("abe --by count --through", events) == "As a batter (passed through)\n{rows}"
+    expect printed("--through vic --by count", events) == "As a pitcher (passed through)\n{rows}"
+  })
+}
+
+// Returns the rows that --through prints, each as its label, its pitches and any other counts that
+// aren't 0, as in "0-1: 5, 1 PA, 1 H". AB is left out.
+fn through(arguments: Str, events: Str) -> List<Text> {
+  lines = printed("{arguments} --through", events).lines()
+  titles = lines[1].words().list()
+  lines[2..].map(line => {
+    words = line.words().list()
+    label_size = words.size - titles.size + 1
+    var summary = "{words[..label_size].join(" ")}: {words[label_size]}"
+    for column in 2..titles.size - 3 {
+      figure = words[label_size + column - 1]
+      if figure != "0" and titles[column] != "AB" { summary += ", {figure} {titles[column]}" }
+    }
+
+    summary
+  })
+}
+
+test "a turn that meets a row in two situations counts there once" with scenarios {
+  with_tool(() => {
+    events = "top 1 / single / strike / strike / foul / runners 1-2 / foul / out"
+    expect through("ben", events) == [
+      "0-0 1..: 5, 1 PA", "0-1 1..: 4, 1 PA", "0-2 .2.: 2, 1 PA", "0-2 1..: 3, 1 PA",
+      "Total: 5, 1 PA",
+    ]
+    expect through("ben --by count", events)
+      == ["0-0: 5, 1 PA", "0-1: 4, 1 PA", "0-2: 3, 1 PA", "Total: 5, 1 PA"]
+    expect through("ben --by bases", events) == [".2.: 2, 1 PA", "1..: 5, 1 PA", "Total: 5, 1 PA"]
+  })
+}
+
+test "a turn that leaves a group and comes back counts there once" with scenarios {
+  with_tool(() => {
+    expect through("ben --by group", steal_at_one_and_one) == [
+      "Batter ahead: 5, 1 PA, 1 H",
+      "Even: 6, 1 PA, 1 H",
+      "Pitcher ahead: 3, 1 PA, 1 H",
+      "Two strikes: 3, 1 PA, 1 H",
+      "Runners on: 6, 1 PA, 1 H",
+      "Scoring position: 3, 1 PA, 1 H",
+      "Total: 6, 1 PA, 1 H",
+    ]
+  })
+}
+
+test "a departed batter's strikeout, and his substitute's pitches, are in all of the turn's rows"
+    with scenarios {
+  with_tool(() => {
+    events = "top 1 / strike / foul / sub away abe wes / ball / strike"
+    expect through("abe --by count", events) == [
+      "0-0: 2, 1 PA, 1 SO",
+      "0-1: 1, 1 PA, 1 SO",
+      "0-2: 0, 1 PA, 1 SO",
+      "1-2: 0, 1 PA, 1 SO",
+      "Total: 2, 1 PA, 1 SO",
+    ]
+    expect through("wes --by count", events) == ["0-0: 2", "0-1: 2", "0-2: 2", "1-2: 1", "Total: 2"]
+  })
+}
+
+test "a departed pitcher's walk, or his reliever's hit, is in all of the turn's rows"
+    with scenarios {
+  with_tool(() => {
+    events = "top 1 / ball / ball / pitcher home zed / strike / ball"
+    expect through("vic --by count", "{events} / ball") == [
+      "0-0: 2, 1 PA, 1 BB",
+      "1-0: 1, 1 PA, 1 BB",
+      "2-0: 0, 1 PA, 1 BB",
+      "2-1: 0, 1 PA, 1 BB",
+      "3-1: 0, 1 PA, 1 BB",
+      "Total: 2, 1 PA, 1 BB",
+    ]
+    expect through("zed --by count", "{events} / ball")
+      == ["0-0: 3", "1-0: 3", "2-0: 3", "2-1: 2", "3-1: 1", "Total: 3"]
+
+    expect through("vic --by count", "{events} / single") == ["0-0: 2", "1-0: 1", "Total: 2"]
+    expect through("zed --by count", "{events} / single") == [
+      "0-0: 3, 1 PA, 1 H",
+      "1-0: 3, 1 PA, 1 H",
+      "2-0: 3, 1 PA, 1 H",
+      "2-1: 2, 1 PA, 1 H",
+      "3-1: 1, 1 PA, 1 H",
+      "Total: 3, 1 PA, 1 H",
+    ]
+  })
+}
+
+test "an unfinished turn keeps its pitches, and the next starts with nothing passed through"
+    with scenarios {
+  with_tool(() => {
+    events = "top 1 / out / out / single / ball / ball 1x / bottom 1 / out / out / out"
+      + " / top 2 / strike / home_run"
+    expect through("dan --by count", events) == [
+      "0-0: 4, 1 PA, 1 H, 1 HR",
+      "0-1: 1, 1 PA, 1 H, 1 HR",
+      "1-0: 1",
+      "Total: 4, 1 PA, 1 H, 1 HR",
+    ]
+    expect through("dan --by bases", events)
+      == ["...: 2, 1 PA, 1 H, 1 HR", "1..: 2", "Total: 4, 1 PA, 1 H, 1 HR"]
+  })
+}
+
+test "a call with no pitch passes through its situation, and a runner's move doesn't"
+    with scenarios {
+  with_tool(() => {
+    expect through("abe", "top 1 runner / runners 2-3 / automatic_ball / intentional_walk")
+      == ["0-0 ..3: 0, 1 PA, 1 BB", "1-0 ..3: 0, 1 PA, 1 BB", "Total: 0, 1 PA, 1 BB"]
+  })
+}

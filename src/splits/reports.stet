@@ -3,19 +3,25 @@ import splits { Bases, Breakdown, Count, Grouping, Line, Player, Role, Row, Spli
 import unicode
 
 // Returns a table for each role that the player had, or none if he has no statistics.
-pub fn report(splits: Splits, player: Player, grouping: Grouping) -> Text? {
+pub fn report(
+  splits: Splits,
+  player: Player,
+  grouping: Grouping,
+  is_through: Bool = false,
+) -> Text? {
+  suffix: Str = if is_through { " (passed through)" } else { "" }
   tables = Role.all.filter_map(role => {
     breakdown = try splits.breakdown(role, player)
-    "As a {role.name}\n{format_breakdown(breakdown, grouping)}"
+    "As a {role.name}{suffix}\n{format_breakdown(breakdown, grouping, is_through)}"
   })
 
   if tables.is_empty() { none } else { tables.join("\n") }
 }
 
-fn format_breakdown(breakdown: Breakdown, grouping: Grouping) -> Text {
+fn format_breakdown(breakdown: Breakdown, grouping: Grouping, is_through: Bool) -> Text {
   var rows: List<List<Text>> = [cells(heading(grouping), column => column.title)]
   for row in grouping.rows() {
-    line = breakdown.within(row)
+    line = if is_through { breakdown.through(row) } else { breakdown.within(row) }
     if not line.is_empty() { rows.push(cells(label(row), column => cell(line, column))) }
   }
 
