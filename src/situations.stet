@@ -28,6 +28,11 @@ pub fn Trail.plus(self, situation: Situation) -> Trail {
   Trail { bits }
 }
 
+// A turn has passed through a row if it has been in any of the row's situations.
+pub spec fn Trail.meets(self, row: Row) -> Bool {
+  any situation: Situation { @has(situation) and row.has(situation) }
+}
+
 fn byte_for(count: Count) -> Int { 3 * count.balls + count.strikes }
 
 fn bit_for(bases: Bases) -> u8 {
@@ -65,6 +70,9 @@ pub fn Row.has(self, situation: Situation) -> Bool {
 }
 
 pub fn Row.situations(self) -> List<Situation> {
+  claim every situation: Situation { result.has(situation) == @has(situation) }
+
+  prove every situation: Situation { all_situations.has(situation) } by { is_listed(situation) }
   all_situations.filter(situation => @has(situation))
 }
 
@@ -88,3 +96,15 @@ const all_bases = List.filled_by(8, index => {
 
 const all_situations =
   all_counts.flat_map(count => all_bases.map(bases => Situation { count, bases }))
+
+proof fn is_listed(situation: Situation) {
+  claim all_situations.has(situation)
+
+  Situation { count, bases } = situation
+  index = 24 * count.balls
+    + 8 * count.strikes
+    + 4 * Int(bases.first)
+    + 2 * Int(bases.second)
+    + Int(bases.third)
+  prove all_situations[index] == situation
+}

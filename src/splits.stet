@@ -18,9 +18,10 @@ pub type Breakdown {
   }
 
 fn Breakdown.record(edit self, situation: Situation, trail: Trail, stat: Stat) {
-  claim every place: Situation, other: Stat {
+  claim every place: Place, other: Stat {
     @tally(place, other)
-      == (old self).tally(place, other) + one_if(place == situation and other == stat)
+      == (old self).tally(place, other)
+        + one_if(counts_in(place, situation, trail) and other == stat)
   }
 
   @total.record(stat)
@@ -29,37 +30,67 @@ fn Breakdown.record(edit self, situation: Situation, trail: Trail, stat: Stat) {
 }
 
 fn Breakdown.merge(edit self, other: Breakdown) {
-  claim every situation: Situation, stat: Stat {
-    @tally(situation, stat) == (old self).tally(situation, stat) + other.tally(situation, stat)
+  claim every place: Place, stat: Stat {
+    @tally(place, stat) == (old self).tally(place, stat) + other.tally(place, stat)
   }
 
   for situation, line in other.by_situation {
     invariant every place: Situation, stat: Stat {
-      @tally(place, stat)
-        == (old self).tally(place, stat)
-          + (if _rest.has(place) { 0 } else { other.tally(place, stat) })
+      @tally(:at(place), stat)
+        == (old self).tally(:at(place), stat)
+          + (if _rest.has(place) { 0 } else { other.tally(:at(place), stat) })
+    }
+
+    invariant every row: Row, stat: Stat {
+      @tally(:within(row), stat) + tally_within(_rest.entry_list(), row, stat)
+        == (old self).tally(:within(row), stat) + other.tally(:within(row), stat)
+    }
+
+    invariant every stat: Stat {
+      @total.count(stat) + _rest.entry_list().sum(entry => entry.value.count(stat))
+        == (old @total).count(stat) + other.total.count(stat)
     }
 
     @total.merge(line)
     @by_situation.get_or_insert(situation, Line.empty()).merge(line)
   }
 
-  for trail, line in other.by_trail { @by_trail.get_or_insert(trail, Line.empty()).merge(line) }
+  for trail, line in other.by_trail {
+    invariant every row: Row, stat: Stat {
+      @tally(:through(row), stat) + tally_through(_rest.entry_list(), row, stat)
+        == (old self).tally(:through(row), stat) + other.tally(:through(row), stat)
+    }
+
+    @by_trail.get_or_insert(trail, Line.empty()).merge(line)
+  }
 }
 
 // Returns the pitches that were thrown in the row's situations, and the results that came in them.
 pub fn Breakdown.within(self, row: Row) -> Line {
+  claim every stat: Stat { result.count(stat) == @tally(:within(row), stat) }
+
   sum_where(@by_situation, situation => row.has(situation))
 }
 
 // Returns the pitches and results that came once their turn had been in one of the row's
 // situations. A turn passes through several rows, so these lines don't add up to the total.
 pub fn Breakdown.through(self, row: Row) -> Line {
+  claim every stat: Stat { result.count(stat) == @tally(:through(row), stat) }
+
   situations = row.situations()
+  prove every trail: Trail {
+    situations.any(situation => trail.has(situation)) == trail.meets(row)
+  }
+
   sum_where(@by_trail, trail => situations.any(situation => trail.has(situation)))
 }
 
-fn sum_where<K: Key>(lines: Map<K, Line>, is_wanted: pure fn(K) -> Bool) -> Line {
+fn sum_where<K: Key + Copy>(lines: Map<K, Line>, is_wanted: pure fn(K) -> Bool) -> Line {
+  claim every stat: Stat {
+    result.count(stat) == lines.entry_list()
+      .sum(entry => if is_wanted(entry.key) { entry.value.count(stat) } else { 0 })
+  }
+
   var sum = Line.empty()
   for key, line in lines {
     if is_wanted(key) { sum.merge(line) }
@@ -114,12 +145,14 @@ pub fn Splits.breakdown(self, role: Role, player: Player) -> read Breakdown? {
 }
 
 pub fn Splits.add(edit self, credit: Credit) {
-  // The pitch and the result each count once for their batter and once for their pitcher, in the
-  // credit's situation, and nothing else changes.
-  claim every role: Role, player: Player, situation: Situation, stat: Stat {
-    @tally(role, player, situation, stat)
-      == (old self).tally(role, player, situation, stat)
-        + one_if(situation == credit.situation and is_credited(credit, role, player, stat))
+  // The pitch and the result each count once for their batter and once for their pitcher, in each
+  // place where the credit belongs, and nothing else changes.
+  claim every role: Role, player: Player, place: Place, stat: Stat {
+    @tally(role, player, place, stat)
+      == (old self).tally(role, player, place, stat) + one_if(
+        counts_in(place, credit.situation, credit.trail())
+          and is_credited(credit, role, player, stat)
+      )
   }
 
   trail = credit.trail()
@@ -140,17 +173,16 @@ pub fn Splits.add_all(edit self, credits: [Credit]) {
 }
 
 fn Splits.merge(edit self, other: Splits) {
-  claim every role: Role, player: Player, situation: Situation, stat: Stat {
-    @tally(role, player, situation, stat)
-      == (old self).tally(role, player, situation, stat)
-        + other.tally(role, player, situation, stat)
+  claim every role: Role, player: Player, place: Place, stat: Stat {
+    @tally(role, player, place, stat)
+      == (old self).tally(role, player, place, stat) + other.tally(role, player, place, stat)
   }
 
   for key, breakdown in other.breakdowns {
-    invariant every role: Role, player: Player, situation: Situation, stat: Stat {
-      @tally(role, player, situation, stat)
-        == (old self).tally(role, player, situation, stat)
-          + (if _rest.has((role, player)) { 0 } else { other.tally(role, player, situation, stat) })
+    invariant every role: Role, player: Player, place: Place, stat: Stat {
+      @tally(role, player, place, stat)
+        == (old self).tally(role, player, place, stat)
+          + (if _rest.has((role, player)) { 0 } else { other.tally(role, player, place, stat) })
     }
 
     @breakdowns.get_or_insert(key, Breakdown {}).merge(breakdown)
@@ -158,10 +190,11 @@ fn Splits.merge(edit self, other: Splits) {
 }
 
 fn Splits.record(edit self, matchup: Matchup, situation: Situation, trail: Trail, stat: Stat) {
-  claim every role: Role, player: Player, place: Situation, other: Stat {
+  claim every role: Role, player: Player, place: Place, other: Stat {
     @tally(role, player, place, other)
-      == (old self).tally(role, player, place, other)
-        + one_if(plays(matchup, role, player) and place == situation and other == stat)
+      == (old self).tally(role, player, place, other) + one_if(
+        plays(matchup, role, player) and counts_in(place, situation, trail) and other == stat
+      )
   }
 
   @breakdowns.get_or_insert((:batter, matchup.batter), Breakdown {}).record(situation, trail, stat)
@@ -177,9 +210,9 @@ internal type Batch {
   summed: Splits = Splits(),
   pub readonly added: ProofOnly<List<Credit>> = proof_only([]),
 }
-  claim every role: Role, player: Player, situation: Situation, stat: Stat {
-    @summed.tally(role, player, situation, stat) + tally_of(@listed, role, player, situation, stat)
-      == tally_of(@added, role, player, situation, stat)
+  claim every role: Role, player: Player, place: Place, stat: Stat {
+    @summed.tally(role, player, place, stat) + tally_of(@listed, role, player, place, stat)
+      == tally_of(@added, role, player, place, stat)
   }
 
 const longest_list = 50_000
@@ -204,33 +237,55 @@ spec fn one_if(condition: Bool) -> Int {
   if condition { 1 } else { 0 }
 }
 
-spec fn Breakdown.tally(self, situation: Situation, stat: Stat) -> Int {
-  line = @by_situation.get(situation) else return 0
-  line.count(stat)
+// Each place where a caller can read a line of a breakdown.
+pub spec type Place = total | at(Situation) | within(Row) | through(Row)
+
+// Says where a pitch or a result belongs, given its situation and all that its turn had passed
+// through.
+spec fn counts_in(place: Place, situation: Situation, trail: Trail) -> Bool {
+  match place {
+    :total => true
+    :at(own) => own == situation
+    :within(row) => row.has(situation)
+    :through(row) => trail.meets(row)
+  }
 }
 
-spec fn Splits.tally(self, role: Role, player: Player, situation: Situation, stat: Stat) -> Int {
+spec fn Breakdown.tally(self, place: Place, stat: Stat) -> Int {
+  match place {
+    :total => @total.count(stat)
+    :at(situation) => @by_situation.get(situation)?.count(stat) else 0
+    :within(row) => tally_within(@by_situation.entry_list(), row, stat)
+    :through(row) => tally_through(@by_trail.entry_list(), row, stat)
+  }
+}
+
+spec fn tally_within(entries: [MapEntry<Situation, Line>], row: Row, stat: Stat) -> Int {
+  entries.sum(entry => if row.has(entry.key) { entry.value.count(stat) } else { 0 })
+}
+
+spec fn tally_through(entries: [MapEntry<Trail, Line>], row: Row, stat: Stat) -> Int {
+  entries.sum(entry => if entry.key.meets(row) { entry.value.count(stat) } else { 0 })
+}
+
+spec fn Splits.tally(self, role: Role, player: Player, place: Place, stat: Stat) -> Int {
   breakdown = @breakdown(role, player) else return 0
-  breakdown.tally(situation, stat)
+  breakdown.tally(place, stat)
 }
 
 // These splits are the earlier ones with each of the credits counted once, and nothing else.
 pub spec fn Splits.is_sum_of(self, earlier: Splits, credits: [Credit]) -> Bool {
-  every role: Role, player: Player, situation: Situation, stat: Stat {
-    @tally(role, player, situation, stat)
-      == earlier.tally(role, player, situation, stat)
-        + tally_of(credits, role, player, situation, stat)
+  every role: Role, player: Player, place: Place, stat: Stat {
+    @tally(role, player, place, stat)
+      == earlier.tally(role, player, place, stat) + tally_of(credits, role, player, place, stat)
   }
 }
 
-spec fn tally_of(
-  credits: [Credit],
-  role: Role,
-  player: Player,
-  situation: Situation,
-  stat: Stat,
-) -> Int {
-  credits.count(credit => credit.situation == situation and is_credited(credit, role, player, stat))
+spec fn tally_of(credits: [Credit], role: Role, player: Player, place: Place, stat: Stat) -> Int {
+  credits.count(
+    credit => counts_in(place, credit.situation, credit.trail())
+      and is_credited(credit, role, player, stat)
+  )
 }
 
 spec fn is_credited(credit: Credit, role: Role, player: Player, stat: Stat) -> Bool {
