@@ -29,6 +29,7 @@ pub fn Problem.message(self) -> Str {
 pub data BadLine { line_number: Int, problem: Problem }
 
 pub type Archive { pub readonly splits: Splits, game_ids: Set<Text> }
+  claim @splits.has_all_through_start()
 
 pub fn Archive.new() -> Archive {
   claim result.game_ids.is_empty()
@@ -73,6 +74,9 @@ fn read_file(earlier_ids: Set<Text>, contents: [u8]) -> Pending {
   spec whole = replayed(earlier_ids, lines)
   claim succeeds == (whole.place is :between_games)
   claim if succeeds { holds_just(result, whole) }
+  claim if succeeds {
+    every credit in result.credits.added { credit.has_passed_start() }
+  }
 
   var pending = Pending {}, stage = Stage.between_games, line_number = 0
   for line in without_last_ending(contents).split('\n') {
@@ -81,6 +85,7 @@ fn read_file(earlier_ids: Set<Text>, contents: [u8]) -> Pending {
     invariant 0 <= line_number <= lines.size and _rest.remaining() == lines[line_number..]
     invariant is_at(stage, so_far.place)
     invariant holds_just(pending, so_far)
+    invariant every credit in pending.credits.added { credit.has_passed_start() }
 
     line_number += 1
     prove lines[..line_number][..line_number - 1] == lines[..line_number - 1]

@@ -32,7 +32,15 @@ pub data Credit {
 }
 
 // Returns what the turn has passed through, up to and including this play.
-pub fn Credit.trail(self) -> Trail { @earlier.plus(@situation) }
+pub fn Credit.trail(self) -> Trail {
+  claim every other: Situation {
+    result.has(other) == (@earlier.has(other) or other == @situation)
+  }
+
+  @earlier.plus(@situation)
+}
+
+pub spec fn Credit.has_passed_start(self) -> Bool { @trail().meets(:count(Count {})) }
 
 pub type Game {
   pub readonly away: Team,
@@ -43,6 +51,8 @@ pub type Game {
 }
   // No count, trail or departed player is carried into the next half-inning.
   claim if @field is none { @turn == Turn {} }
+  // A turn can only leave 0-0 by a call that's made there.
+  claim @turn.count == Count {} or @turn.trail.meets(:count(Count {}))
   // Nobody plays for both teams at once.
   claim not @home.is_playing(@away.pitcher)
     and every player in @away.order { not @home.is_playing(player) }
@@ -145,6 +155,8 @@ pub fn Game.apply(edit self, event: Event) -> Credit? fails Impossible {
       and call is :ball | :strike | :foul | :out {
     succeeds
   }
+
+  claim if succeeds and result is some(credit) { credit.has_passed_start() }
 
   // The teams never change sides while a turn goes on.
   claim if @field is not none { @half == old @half }

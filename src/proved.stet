@@ -1,6 +1,9 @@
-// Rules that span several events, proved of the real calls. Nothing runs these functions.
-import ./baseball { Player }
+// Rules that span several events or rows, proved of the real calls. Nothing runs these functions.
+import ./archives { Archive }
+import ./baseball { Count, Player }
 import ./games { Event, Game, Side }
+import ./splits { Breakdown, Role }
+import ./stats { Stat }
 import ./turns { Turn }
 
 // A batter never loses his turn to a runner's third out. Whatever happens in between, his place in
@@ -55,4 +58,21 @@ pub fn removed_player_throws_no_pitch(
   }
 
   true
+}
+
+// Whatever files were added, nothing is lost from the row through 0-0, or counted there twice.
+pub proof fn start_equals_total(archive: Archive, role: Role, player: Player, stat: Stat) {
+  claim if archive.splits.breakdown(role, player) is some(breakdown) {
+    breakdown.through(:count(Count {})).count(stat) == breakdown.total.count(stat)
+  }
+}
+
+pub proof fn groups_add_up(breakdown: Breakdown, stat: Stat) {
+  claim breakdown.total.count(stat)
+    == breakdown.within(:group(:batter_ahead)).count(stat)
+      + breakdown.within(:group(:even)).count(stat)
+      + breakdown.within(:group(:pitcher_ahead)).count(stat)
+  claim breakdown.total.count(stat)
+    == breakdown.within(:group(:bases_empty)).count(stat)
+      + breakdown.within(:group(:runners_on)).count(stat)
 }

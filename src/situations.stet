@@ -53,7 +53,23 @@ pub table Group    | title: Str {
 // A row of a table stands for one situation or several.
 pub type Row = situation(Situation) | count(Count) | bases(Bases) | group(Group)
 
+// The claims on the totals call this function, so it has its answers listed here.
 pub fn Row.has(self, situation: Situation) -> Bool {
+  spec pair = (situation.count.balls, situation.count.strikes)
+  spec runners = (situation.bases.first, situation.bases.second, situation.bases.third)
+  claim result == match self {
+    :situation(own) => own.count == situation.count and own.bases == situation.bases
+    :count(own) => pair == (own.balls, own.strikes)
+    :bases(own) => runners == (own.first, own.second, own.third)
+    :group(:batter_ahead) => pair is (1, 0) | (2, 0) | (2, 1) | (3, _)
+    :group(:even) => pair is (0, 0) | (1, 1) | (2, 2)
+    :group(:pitcher_ahead) => pair is (0, 1) | (0, 2) | (1, 2)
+    :group(:two_strikes) => pair is (_, 2)
+    :group(:bases_empty) => runners is (false, false, false)
+    :group(:runners_on) => runners is not (false, false, false)
+    :group(:scoring_position) => runners is not (_, false, false)
+  }
+
   Situation { count, bases } = situation
   match self {
     :situation(own) => own == situation

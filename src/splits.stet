@@ -1,5 +1,5 @@
 // Adds up credits by player and situation, over any number of games.
-import ./baseball { Matchup, Player }
+import ./baseball { Count, Matchup, Player }
 import ./games { Credit }
 import ./situations { Row, Situation, Trail }
 import ./stats { Line, Stat }
@@ -271,6 +271,13 @@ spec fn tally_through(entries: [MapEntry<Trail, Line>], row: Row, stat: Stat) ->
 spec fn Splits.tally(self, role: Role, player: Player, place: Place, stat: Stat) -> Int {
   breakdown = @breakdown(role, player) else return 0
   breakdown.tally(place, stat)
+}
+
+// For every player, the row through 0-0 has the same figures as his total.
+pub spec fn Splits.has_all_through_start(self) -> Bool {
+  every role: Role, player: Player, stat: Stat {
+    @tally(role, player, :through(:count(Count {})), stat) == @tally(role, player, :total, stat)
+  }
 }
 
 // These splits are the earlier ones with each of the credits counted once, and nothing else.
