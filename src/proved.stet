@@ -76,3 +76,17 @@ pub proof fn groups_add_up(breakdown: Breakdown, stat: Stat) {
     == breakdown.within(:group(:bases_empty)).count(stat)
       + breakdown.within(:group(:runners_on)).count(stat)
 }
+
+// The command doesn't call `grouped`, and its claims are proved only for the keys that some code
+// here passes. These are the keys that callers are likeliest to use.
+pub fn merged_situations_add_up(breakdown: Breakdown, stat: Stat) -> Bool {
+  claim result
+
+  total = breakdown.total.count(stat)
+  situations = breakdown.grouped(situation => situation)
+  counts = breakdown.grouped(situation => situation.count)
+  bases = breakdown.grouped(situation => situation.bases)
+  situations.values().sum(line => line.count(stat)) == total
+    and counts.values().sum(line => line.count(stat)) == total
+    and bases.values().sum(line => line.count(stat)) == total
+}
