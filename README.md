@@ -20,6 +20,40 @@ Total            2   1   1  0   0   0   0   0    0   1  .000  .000  .000
 
 Name as many files as you like. `--by count` and `--by bases` merge the rows. The exit code is 1 for a bad line, which is reported as `FILE:LINE: reason`, or for a player with no statistics. It's 2 for bad arguments or a file that can't be read, and 3 if the output can't be written.
 
+### Wider groups
+
+`--by group` has these rows, which mean the same in a pitcher's table. As in every table, a row with no pitch and no result is left out.
+
+| Row | Situations |
+|-|-|
+| `Batter ahead` | More balls than strikes |
+| `Even` | As many balls as strikes |
+| `Pitcher ahead` | More strikes than balls |
+| `Two strikes` | Any count with two strikes |
+| `Bases empty` | No runner |
+| `Runners on` | At least one runner |
+| `Scoring position` | A runner on second or third |
+
+Each is the sum of its situations, and Total counts everything once. So the first three add up to Total, and so do `Bases empty` and `Runners on`.
+
+### What follows a situation
+
+`--through` works with every `--by`, and answers questions such as "how does he do after falling behind 0-1?"
+
+    tmp/splits ben examples/short.game --by count --through
+
+```text
+As a batter (passed through)
+Count  Pitches  PA  AB  H  2B  3B  HR  BB  HBP  SO   AVG   OBP   SLG
+0-0          2   1   1  0   0   0   0   0    0   1  .000  .000  .000
+0-1          1   1   1  0   0   0   0   0    0   1  .000  .000  .000
+0-2          0   1   1  0   0   0   0   0    0   1  .000  .000  .000
+1-2          0   1   1  0   0   0   0   0    0   1  .000  .000  .000
+Total        2   1   1  0   0   0   0   0    0   1  .000  .000  .000
+```
+
+A turn passes through the count and bases just before each of its calls. Its result counts once in every row that it passed through. A pitch counts once in every row that it had passed through so far, so Pitches says how many were thrown from that point on. **These rows overlap, so they don't add up to Total,** which is the same as without the option. By count, the `0-0` row equals Total.
+
 ## Game files
 
 A file holds any number of games, with one entry on each line, as in [examples/short.game](examples/short.game). A name or an ID is one word. Lines end in LF or CR LF, and any other line break within a line is refused.
@@ -88,6 +122,10 @@ fn main() {
 }
 ```
 
+A breakdown gives any row that the command prints: `breakdown.within(row)` is its line, and `breakdown.through(row)` is its line with `--through`. A `Row` is a situation, a count, bases or a group, as in `breakdown.through(:group(:scoring_position))`. `Grouping.count.rows()` lists a table's rows in order, and `Line.is_empty` says which of them the command would leave out.
+
+Each credit carries what its turn had passed through before it, so credits can be added in any order. If you build a `Credit` yourself and leave out `earlier`, it has passed through only its own situation.
+
 ## What's proved
 
 The proofs cover every call that returns or fails. They don't rule out a panic.
@@ -96,21 +134,24 @@ The proofs cover every call that returns or fails. They don't rule out a panic.
 - Lineups and events are accepted exactly when the rules here and in [NOTES.md](NOTES.md) allow them, and a refused event leaves the game as it was. Nobody plays for both teams at once, or comes back for a team that he has left.
 - Once a player is taken out of the order, no pitch is charged to him until a pitching change names him.
 - A completed turn gives one result to one batter and one pitcher, in the situation before its last pitch. Each call but an automatic one or an intentional walk gives a pitch to the batter who saw it and the pitcher who threw it.
+- A turn passes through the situation just before each of its calls, and no other, starting with one at 0-0. Substitutions and runners' moves don't change what it has passed through, and the next turn starts with nothing. Each credit carries all of that so far.
 - A strikeout goes to the first batter who left that turn with two strikes, and a walk to the first pitcher who left it with at least two balls and more balls than strikes. Every other result goes to the players who finished the turn.
 - Runners end up where their moves or the result put them, and none vanishes or appears. On a foul, a hit batter or a call with no pitch, only forced runners move.
 - The third out, and nothing else, ends a half-inning, and the other side bats next.
 - If that out comes partway through a turn, its pitches count and no plate appearance is recorded. Whatever happens in between, that place in the order leads off the team's next inning, at 0-0 and with no departed player to be charged.
 
 **The totals** (`Splits` and `Archive.add_file`)
-- A credit adds its pitch and its result once each for their batter and pitcher, and changes no other figure.
+- A credit adds its pitch and its result once each for their batter and pitcher, and changes no other figure. They count in the total, `within` each row that has the credit's situation, and `through` each row that its turn had passed through by then. Each counts exactly once in those rows, and in no other.
+- Each group has just the situations that are listed for it above. Without `--through`, the first three add up to the total, and so do `Bases empty` and `Runners on`.
+- In an archive, every player's line through `0-0` equals his total, whatever files were added or refused.
 - A refused file changes nothing: neither the totals nor the counted game IDs.
 - An accepted file adds each credit of each of its games, and nothing else. A file is accepted exactly when it holds whole games, with no bad line and no game ID that has been counted or comes twice. This proof starts from the parser's answer for each line.
 - For pitches and for each kind of result, a player's situations add up to his total.
+- `Breakdown.grouped` gives each key the sum of its own situations, and those add up to the total. That's proved for the situation, the count and the bases as keys, and not for others that a caller might pass.
 - PA is the number of results, and AB leaves out just those that the official rule does.
 
 **The command**
-- A situation's label names its count, its bases or both, and two situations share a label only if they agree in those.
-- `Breakdown.grouped` gives each group the sum of its own situations, and the groups add up to the total. That's proved for the keys that the command passes, and not for others that a caller might.
+- A row's label names its count, its bases or both, or is its group's title, and no two rows share a label.
 - If any file is refused or can't be read, no statistics are printed, even for the files before it.
 
 ## What's only tested
@@ -118,10 +159,10 @@ The proofs cover every call that returns or fails. They don't rule out a panic.
 - Parsing a line, which includes finding its comment, refusing other line breaks and invisible characters, and dropping a byte-order mark or the last line's ending.
 - Which reason and which line number are given for a refusal.
 - H and the rates.
-- Building the table: that its rows are grouped by their labels, which figure goes in which cell, and the order and layout.
-- That the command reads every file and shows the player and the grouping that were asked for, and its exit codes.
+- Building the table: that it has every row but the empty ones, the titles, which figure goes in which cell, and the order and layout.
+- That the command reads every file and shows the player and the grouping that were asked for, with or without `--through`, and its exit codes.
 
-The tests also compare random games with an independent scorekeeper, and check that each way of ending a turn there meets both a departed batter and a departed pitcher. A script runs a season of 2,430 games through the built command, and another calls the library from a new project.
+The tests also compare random games with an independent scorekeeper, on every row of every table, and check that each way of ending a turn there meets both a departed batter and a departed pitcher. A script runs a season of 2,430 games and a turn of a million fouls through the built command, and another calls the library from a new project.
 
 ## What's checked at run time
 
