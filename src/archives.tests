@@ -324,3 +324,31 @@ test "single events and whole files pass through the same rows, and a refused fi
   expect through_counts(archive.splits, "a1")
     == ["0-0: 9 3", "0-1: 5 1", "0-2: 4 1", "1-0: 1 1", "1-2: 1 1"]
 }
+
+test "a caller who replays single events can give the count, and can't lower it" {
+  var replay = Splits()
+  var game = Game(
+    Lineup {
+      order: ["abe", "ben", "cal", "dan", "eli", "fox", "gus", "hal", "ian"],
+      pitcher: "jon",
+    },
+    Lineup {
+      order: ["kit", "lee", "max", "ned", "oli", "pat", "ray", "sam", "tom"],
+      pitcher: "vic",
+    },
+  )
+  two_and_two = Count { balls: 2, strikes: 2 }
+  _ = game.apply(:half_inning(Half { inning: 1, batting: :away }, false))
+  replay.add(game.apply(:play(:ball, [])) else panic("a play gives a credit"))
+  expect game.apply(:count(two_and_two)) is none
+  expect game.apply(:count(Count { balls: 1, strikes: 2 })) fails :count_goes_down
+  expect game.turn.count == two_and_two
+  replay.add(game.apply(:play(:strike, [])) else panic("a play gives a credit"))
+
+  abe = replay.breakdown(:batter, "abe") else panic("he batted")
+  figures = abe.by_situation.map((situation, line) => {
+    (situation.count, line.count(:pitch), line.plate_appearances(), line.count(:result(:strikeout)))
+  })
+
+  expect figures == [(Count {}, 1, 0, 0), (two_and_two, 1, 1, 1)]
+}

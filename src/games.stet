@@ -20,6 +20,7 @@ pub type Event =
   | runners(moves: List<Move>)  // Between pitches, as on a pickoff or a balk.
   | substitution(side: Side, leaving: Player, entering: Player)
   | pitching_change(side: Side, entering: Player)
+  | count(count: Count)  // Where the count now stands, after pitches that weren't written down.
 
 pub data Appearance { outcome: Outcome, charged: Matchup }
 
@@ -28,7 +29,7 @@ pub data Credit {
   situation: Situation,            // From just before the play.
   pitch: Matchup?,                 // Who saw and threw the pitch, if there was one.
   appearance: Appearance?,         // The plate appearance, if the play completed one.
-  earlier: Trail = Trail.empty(),  // The situation before each of the turn's earlier calls.
+  earlier: Trail = Trail.empty(),  // What the turn had passed through before the play.
 }
 
 // Returns what the turn has passed through, up to and including this play.
@@ -51,7 +52,7 @@ pub type Game {
 }
   // No count, trail or departed player is carried into the next half-inning.
   claim if @field is none { @turn == Turn {} }
-  // A turn can only leave 0-0 by a call that's made there.
+  // A turn that has left 0-0 has passed through it.
   claim @turn.count == Count {} or @turn.trail.meets(:count(Count {}))
   // Nobody plays for both teams at once.
   claim not @home.is_playing(@away.pitcher)
@@ -179,6 +180,7 @@ pub fn Game.apply(edit self, event: Event) -> Credit? fails Impossible {
     :runners(moves) => @settle(@field_in_play().after(none, moves))
     :substitution(side, leaving, entering) => @substitute(side, leaving, entering)
     :pitching_change(side, entering) => @change_pitcher(side, entering)
+    :count(count) => @skip_to(count)
   }
 
   none
@@ -195,6 +197,10 @@ spec fn is_possible(game: Game, event: Event) -> Bool {
       and not is_opponent(game, side, entering)
     :pitching_change(side, entering) =>
       game.team(side).allows_pitcher(entering) and not is_opponent(game, side, entering)
+    :count(count) => game.field is not none
+      and not (if game.half.batting == :away { game.home } else { game.away }).needs_pitcher
+      and count.balls >= game.turn.count.balls
+      and count.strikes >= game.turn.count.strikes
   }
 }
 
@@ -218,13 +224,25 @@ spec fn is_right_credit(before: Game, event: Event, given: Credit?) -> Bool {
 }
 
 // Until it's over, the turn remembers each batter and pitcher who leaves it, and the situation
-// before each of its calls, and nothing else.
+// before each of its calls, and 0-0 if it's given a count that skips on from there, and nothing
+// else.
 spec fn is_right_turn(before: Game, event: Event, after: Game) -> Bool {
   if after.field is none { return after.turn == Turn {} }
   if event is :play(call, _) {
     :continues(count) = before.turn.count.after(call) else return after.turn == Turn {}
     field = before.field else return false
     trail = before.turn.trail.plus(Situation { count: before.turn.count, bases: field.bases })
+    return after.turn == Turn { ..before.turn, count, trail }
+  }
+
+  if event is :count(count) {
+    field = before.field else return false
+    trail = if before.turn.count == Count {} and count != Count {} {
+      before.turn.trail.plus(Situation { count: Count {}, bases: field.bases })
+    } else {
+      before.turn.trail
+    }
+
     return after.turn == Turn { ..before.turn, count, trail }
   }
 
@@ -251,7 +269,7 @@ spec fn is_right_field(before: Field?, count: Count, event: Event, after: Field?
     :play(call, moves) =>
       before is some(field) and field.leads_to(outcome_of(count, call), moves, after)
     :runners(moves) => before is some(field) and field.leads_to(none, moves, after)
-    :substitution(_, _, _) | :pitching_change(_, _) => after == before
+    :substitution(_, _, _) | :pitching_change(_, _) | :count(_) => after == before
   }
 }
 
@@ -307,6 +325,12 @@ spec fn needs_pitcher_after(side: Side, before: Team, event: Event) -> Bool {
 
 fn Game.field_in_play(self) -> Field { @field else fail Impossible.between_innings }
 
+fn Game.field_for_pitch(self) -> Field {
+  field = @field_in_play()
+  if @team(@half.batting.other()).needs_pitcher { fail Impossible.needs_pitcher }
+  field
+}
+
 fn Game.begin_half(edit self, half: Half, has_automatic_runner: Bool) {
   if @field is not none { fail Impossible.half_not_over }
   if half != @half { fail Impossible.wrong_half }
@@ -314,8 +338,7 @@ fn Game.begin_half(edit self, half: Half, has_automatic_runner: Bool) {
 }
 
 fn Game.play(edit self, call: Call, moves: [Move]) -> Credit {
-  field = @field_in_play()
-  if @team(@half.batting.other()).needs_pitcher { fail Impossible.needs_pitcher }
+  field = @field_for_pitch()
   progress = @turn.count.after(call)
   outcome = if progress is :ends(ending) { some(ending) } else { none }
   next_field = field.after(outcome, moves, call.is_ball_dead())
@@ -341,6 +364,20 @@ fn Game.play(edit self, call: Call, moves: [Move]) -> Credit {
 
   @settle(next_field)
   credit
+}
+
+fn Game.skip_to(edit self, count: Count) {
+  field = @field_for_pitch()
+  if count.balls < @turn.count.balls or count.strikes < @turn.count.strikes {
+    fail Impossible.count_goes_down
+  }
+
+  // Every turn passes through 0-0, even if no call is written there, so that row equals the total.
+  if @turn.count == Count {} and count != Count {} {
+    @turn.trail = @turn.trail.plus(Situation { count: Count {}, bases: field.bases })
+  }
+
+  @turn.count = count
 }
 
 // Takes the field as a play left it, which is none after the third out. An unfinished turn is then

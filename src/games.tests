@@ -1,3 +1,5 @@
+import ./baseball { Balls, Strikes }
+
 // The away team is a1 to a9 with the pitcher ap, and the home team is h1 to h9 with hp.
 fn lineup(team: Str) -> Lineup {
   var order: [Player; 9] = ["1", "2", "3", "4", "5", "6", "7", "8", "9"]
@@ -189,4 +191,65 @@ test "while a team needs a pitcher, only its calls in the field are refused" {
   _ = game.apply(:pitching_change(:home, "x"))
   expect game.pitch([:ball]).pitch == Matchup { batter: "a4", pitcher: "x" }
   expect game.apply(:pitching_change(:home, "h9")) fails :cannot_return
+}
+
+fn Game.give(edit self, balls: Balls, strikes: Strikes) {
+  _ = @apply(:count(Count { balls, strikes }))
+}
+
+test "a count that's given changes only the count, and is refused if either part would go down" {
+  var game = started()
+  _ = game.pitch([:out, :single, :ball, :strike])
+  _ = game.apply(:substitution(:away, "a3", "x"))
+  _ = game.apply(:pitching_change(:home, "y"))
+  game.give(each(1..4), each(1..3))
+  before = game
+  count = Count { balls: each(0..4), strikes: each(0..3) }
+  if count.balls < before.turn.count.balls or count.strikes < before.turn.count.strikes {
+    expect game.apply(:count(count)) fails :count_goes_down
+    expect game == before
+  } else {
+    expect game.apply(:count(count)) is none
+    expect game == Game { ..before, turn: Turn { ..before.turn, count } }
+  }
+}
+
+test "giving 0-0 at the start of a turn changes nothing" {
+  var game = started()
+  game.give(0, 0)
+  expect game == started()
+}
+
+test "a turn that skips on from 0-0 passes through it, and through no other count without a call" {
+  var game = started()
+  if each(false, true) { _ = game.pitch([:ball]) }
+  game.give(2, 1)
+  game.give(3, 2)
+  expect game.pitch([:out]).trail() == trail_of([(0, 0), (3, 2)])
+}
+
+test "a count is refused between half-innings, and while the team in the field needs a pitcher" {
+  var game = Game(lineup("a"), Lineup { ..lineup("h"), pitcher: "h9" })
+  balls = each(0..2)
+  expect game.give(balls, 0) fails :between_innings
+  _ = game.apply(:substitution(:home, "h9", "x"))
+  game.begin(1, :away)
+  expect game.give(balls, 0) fails :needs_pitcher
+  _ = game.apply(:pitching_change(:home, "y"))
+  expect game.give(balls, 0) succeeds
+}
+
+test "a count can be given while the team at bat needs a pitcher" {
+  var game = Game(Lineup { ..lineup("a"), pitcher: "a1" }, lineup("h"))
+  game.begin(1, :away)
+  _ = game.apply(:substitution(:away, "a1", "x"))
+  expect game.give(1, 2) succeeds
+}
+
+test "a runner's third out drops a count that was given" {
+  var game = started()
+  _ = game.pitch([:out, :out, :single])
+  game.give(3, 2)
+  _ = game.apply(:runners(caught_stealing))
+  expect game.turn == Turn {}
 }

@@ -18,4 +18,5 @@ pub table Impossible  | message: Str {
   half_not_over       | "the half-inning under way has fewer than three outs"
   wrong_half          | "that isn't the next half-inning"
   needs_pitcher       | "a pitcher line is needed, since the pitcher was taken out of the order"
+  count_goes_down     | "the balls and the strikes can't go down during a turn"
 }

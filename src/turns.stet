@@ -10,7 +10,7 @@ pub data Turn {
   count: Count = Count {},
   departed_batters: List<Departure> = [],
   departed_pitchers: List<Departure> = [],
-  trail: Trail = Trail.empty(),  // The situation before each of its calls so far.
+  trail: Trail = Trail.empty(),  // What it has passed through so far.
 }
 
 fn batter_keeps_strikeout(count: Count) -> Bool {
