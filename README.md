@@ -52,7 +52,7 @@ Count  Pitches  PA  AB  H  2B  3B  HR  BB  HBP  SO   AVG   OBP   SLG
 Total        2   1   1  0   0   0   0   0    0   1  .000  .000  .000
 ```
 
-A turn passes through the count and bases just before each of its calls. Its result counts once in every row that it passed through. A pitch counts once in every row that it had passed through so far, so Pitches says how many were thrown from that point on. **These rows overlap, so they don't add up to Total,** which is the same as without the option. By count, the `0-0` row equals Total.
+A turn passes through the count and bases just before each of its calls. If a [`count` line](#missed-pitches) takes it from 0-0, it passes through 0-0 too, with the bases at that line. Its result counts once in every row that it passed through. A pitch counts once in every row that it had passed through so far, so Pitches says how many were thrown from that point on. **These rows overlap, so they don't add up to Total,** which is the same as without the option. By count, the `0-0` row equals Total.
 
 ## Game files
 
@@ -68,6 +68,7 @@ Otherwise names match byte for byte, and there's no roster to check them against
 | `away B1 … B9 pitcher P`, `home …` | The batting order and the pitcher, who may be in the order too. |
 | `top 1`, `bottom 1` | Starts a half-inning. `top 10 runner` starts it with a runner on second. |
 | `CALL MOVE…` | A pitch or an umpire's award, and any moves on it. |
+| `count BALLS-STRIKES` | The count now stands here, as in `count 3-1`, after pitches that weren't written down. |
 | `runners MOVE…` | Moves between pitches, as on a pickoff or a balk. |
 | `sub away\|home LEAVING ENTERING` | A pinch hitter, pinch runner or fielder takes a place in the order. |
 | `pitcher away\|home ENTERING` | A pitching change. If he bats too, add a `sub`. |
@@ -77,7 +78,16 @@ Otherwise names match byte for byte, and there's no roster to check them against
 - **Calls that end the turn** are `single`, `double`, `triple`, `home_run`, `out`, `error`, `fielders_choice`, `sacrifice_bunt`, `sacrifice_fly`, `hit_by_pitch`, `interference` (the catcher's) and `intentional_walk`.
 - **A move** names a runner by where he was (`B` for the batter, `1`, `2` or `3`), and then where he ends up (`-1`, `-2`, `-3`, `-H`, or `x` for out). `single 2-H 1-3` scores a run, `out 1x` is a double play, and `strike B-1` is an uncaught third strike.
 - **Without a move,** the batter goes where the result puts him, everyone scores on a home run, and forced runners move up on a walk, a hit batter or interference. Other runners stay.
-- **After a `sub` takes the current pitcher out of the order,** his team needs a `pitcher` line before its next call in the field. Until then every such call is refused, though other lines are taken and the game may end. The line may name the same man, as for a two-way player who pitches on. If the `pitcher` line came before the `sub`, nothing more is needed.
+- **After a `sub` takes the current pitcher out of the order,** his team needs a `pitcher` line before its next call in the field. Until then every such call is refused, and so is a `count` line, though other lines are taken and the game may end. The line may name the same man, as for a two-way player who pitches on. If the `pitcher` line came before the `sub`, nothing more is needed.
+
+### Missed pitches
+
+If you looked away, or a scoresheet gives only the count that a turn ended on, write a line such as `count 3-1`, and play goes on from there. Balls is one digit from 0 to 3, and strikes is one from 0 to 2. The line may come at any point in a turn, and more than once.
+
+- It records no pitch and no result, and the counts in between get nothing from it. **So Pitches counts only those that were written down.**
+- The runners, the outs and the players stay as they were. A player who leaves after it leaves at that count.
+- It may give the count that already stands, and then it changes nothing.
+- It's refused if it would lower the balls or the strikes, between half-innings, and while the team in the field needs a `pitcher` line.
 
 ### How far the scorer is trusted
 
@@ -93,7 +103,7 @@ A line is refused if it can't follow the lines before it. Beyond that, the file 
 
 To use it in your own project, run `stet add DIR club/splits` there, where DIR is this folder and `club` is any scope that you like. [splits.stet](splits.stet) lists the types.
 
-`Game.apply` takes one event and returns who is credited with it, or fails with an `Impossible`. `Splits.add` or `Splits.add_all` adds up those credits. To do both for a file's contents, call `Archive.add_file` and read `Archive.splits`. A file counts whole or not at all, so one that's refused can be mended and added again.
+`Game.apply` takes one event and returns who is credited with it, or fails with an `Impossible`. The event `:count(Count { balls: 3, strikes: 1 })` does what a `count` line does, and gives no credit. `Splits.add` or `Splits.add_all` adds up those credits. To do both for a file's contents, call `Archive.add_file` and read `Archive.splits`. A file counts whole or not at all, so one that's refused can be mended and added again.
 
 ```stet
 import club/splits { Event, Game, Half, Lineup, Splits }

@@ -29,6 +29,29 @@ test "every play is read back as it's written" (call: Call, moves: List<Move>) {
   expect parse_line(line) == :event(:play(call, moves))
 }
 
+test "the twelve counts are read as they're written, and nothing that looks like one is" {
+  var counts = List<Text>()
+  for first in u8(33)..=126 {
+    for middle in ["-", ".", "/", "0", ":"] {
+      for last in u8(33)..=126 {
+        word = "{Char(first)}{middle}{Char(last)}"
+        :read_as(entry) = reading("count {word}") else continue
+        some(:event(:count(count))) = entry else panic("it's a count line")
+        expect word == "{count.balls}-{count.strikes}"
+        counts.push(word)
+      }
+    }
+  }
+
+  expect counts.join(" ") == "0-0 0-1 0-2 1-0 1-1 1-2 2-0 2-1 2-2 3-0 3-1 3-2"
+}
+
+test "a count is one word of three characters" {
+  expect parse_line(
+    each("count", "count 2", "count 2 1", "count 02-1", "count 2-01", "count +2-1", "count 2-1 1-2")
+  ) fails :count
+}
+
 test "a malformed line says what was expected" {
   expect parse_line([0xff]) fails :not_utf8
   expect parse_line(each("ball\rball", "# a note\rball")) fails :line_break
@@ -76,6 +99,7 @@ const sample_lines: List<Text> = [
   "top 10 runner",
   " single\t2-H 1-3 ",
   "runners 1x",
+  "count 3-1",
   "sub away a b",
   "pitcher home p",
   "end",

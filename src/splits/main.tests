@@ -141,19 +141,23 @@ test "a forgotten pitcher line is reported, and nothing is printed" with scenari
   })
 }
 
-// Runs the command on one game, whose events are separated by slashes, and returns what it prints.
-fn printed(arguments: Str, events: Str) -> Text {
+// Runs the command on one game, whose events are separated by slashes and begin on line 4.
+fn run_game(arguments: Str, events: Str, last_home_batter: Str = "tom") -> CommandResult {
   write_file(
     "g1.game",
     """
       game g1
       away abe ben cal dan eli fox gus hal ian pitcher jon
-      home kit lee max ned oli pat ray sam tom pitcher vic
+      home kit lee max ned oli pat ray sam {last_home_batter} pitcher vic
       {events.replace(" / ", "\n")}
       end
       """,
   )
-  outcome = run_command("{arguments} g1.game")
+  run_command("{arguments} g1.game")
+}
+
+fn printed(arguments: Str, events: Str) -> Text {
+  outcome = run_game(arguments, events)
   expect outcome.exit_code == 0 and outcome.stderr == ""
   outcome.stdout
 }
@@ -197,10 +201,10 @@ test "a result counts in each row that its turn passed through, and a pitch in t
   })
 }
 
-// Returns the rows that --through prints, each as its label, its pitches and any other counts that
+// Returns the rows that are printed, each as its label, its pitches and any other counts that
 // aren't 0, as in "0-1: 5, 1 PA, 1 H". AB is left out.
-fn through(arguments: Str, events: Str) -> List<Text> {
-  lines = printed("{arguments} --through", events).lines()
+fn printed_rows(arguments: Str, events: Str) -> List<Text> {
+  lines = printed(arguments, events).lines()
   titles = lines[1].words().list()
   lines[2..].map(line => {
     words = line.words().list()
@@ -213,6 +217,10 @@ fn through(arguments: Str, events: Str) -> List<Text> {
 
     summary
   })
+}
+
+fn through(arguments: Str, events: Str) -> List<Text> {
+  printed_rows("{arguments} --through", events)
 }
 
 test "a turn that meets a row in two situations counts there once" with scenarios {
@@ -305,5 +313,91 @@ test "a call with no pitch passes through its situation, and a runner's move doe
   with_tool(() => {
     expect through("abe", "top 1 runner / runners 2-3 / automatic_ball / intentional_walk")
       == ["0-0 ..3: 0, 1 PA, 1 BB", "1-0 ..3: 0, 1 PA, 1 BB", "Total: 0, 1 PA, 1 BB"]
+  })
+}
+
+test "play goes on from a count line, which records no pitch" with scenarios {
+  with_tool(() => {
+    expect printed("abe", "top 1 / count 3-1 / double") == """
+      As a batter
+      Situation  Pitches  PA  AB  H  2B  3B  HR  BB  HBP  SO    AVG    OBP    SLG
+      3-1 ...          1   1   1  1   1   0   0   0    0   0  1.000  1.000  2.000
+      Total            1   1   1  1   1   0   0   0    0   0  1.000  1.000  2.000
+
+      """
+
+    events =
+      "top 1 / single / ball / count 1-1 / runners 1-2 / count 2-2 # looked away / foul / strike"
+    expect printed_rows("ben", events)
+      == ["0-0 1..: 1", "2-2 .2.: 2, 1 PA, 1 SO", "Total: 3, 1 PA, 1 SO"]
+  })
+}
+
+test "a player who leaves after a count line leaves at that count" with scenarios {
+  with_tool(() => {
+    after = "top 1 / count 1-2 / sub away abe wes / strike"
+    expect printed_rows("abe --by count", after) == ["1-2: 0, 1 PA, 1 SO", "Total: 0, 1 PA, 1 SO"]
+    expect printed_rows("wes --by count", after) == ["1-2: 1", "Total: 1"]
+
+    before = "top 1 / sub away abe wes / count 1-2 / strike"
+    expect printed_rows("wes --by count", before) == ["1-2: 1, 1 PA, 1 SO", "Total: 1, 1 PA, 1 SO"]
+    expect run_game("abe --by count", before)
+      == failure(1, "abe has no pitches or plate appearances in these games")
+
+    relieved = "top 1 / count 3-0 / pitcher home zed / ball"
+    expect printed_rows("vic --by count", relieved)
+      == ["3-0: 0, 1 PA, 1 BB", "Total: 0, 1 PA, 1 BB"]
+    expect printed_rows("zed --by count", relieved) == ["3-0: 1", "Total: 1"]
+  })
+}
+
+test "a turn doesn't pass through the counts that a count line skips" with scenarios {
+  with_tool(() => {
+    expect through("abe --by count", "top 1 / strike / strike / foul / count 2-2 / double") == [
+      "0-0: 4, 1 PA, 1 H, 1 2B",
+      "0-1: 3, 1 PA, 1 H, 1 2B",
+      "0-2: 2, 1 PA, 1 H, 1 2B",
+      "2-2: 1, 1 PA, 1 H, 1 2B",
+      "Total: 4, 1 PA, 1 H, 1 2B",
+    ]
+  })
+}
+
+test "a turn that opens with a count line passes through 0-0, with the bases at that line"
+    with scenarios {
+  with_tool(() => {
+    events = "top 1 runner / count 0-0 / runners 2-3 / count 3-1 / runners 3-H / out"
+    expect through("abe --by count", events) == ["0-0: 1, 1 PA", "3-1: 1, 1 PA", "Total: 1, 1 PA"]
+    expect through("abe", events) == ["0-0 ..3: 1, 1 PA", "3-1 ...: 1, 1 PA", "Total: 1, 1 PA"]
+  })
+}
+
+test "giving the count that already stands changes no table" with scenarios {
+  arguments = "{each("abe", "vic")} --by {each(Grouping.all).name}{each("", " --through")}"
+  with_tool(() => {
+    expect printed(arguments, "top 1 / count 0-0 / ball / count 1-0 / out")
+      == printed(arguments, "top 1 / ball / out")
+  })
+}
+
+test "a bad count line is reported with its reason, and nothing is printed" with scenarios {
+  with_tool(() => {
+    for line in ["count", "count 4-0", "count 0-3", "count 2 1", "count 02-1", "count 2-1 1-2"] {
+      expect run_game("abe", "top 1 / {line}") == failure(
+        1,
+        "g1.game:5: expected: count BALLS-STRIKES, with 0 to 3 balls and 0 to 2 strikes",
+      )
+    }
+
+    goes_down = "the balls and the strikes can't go down during a turn"
+    expect run_game("abe", "top 1 / ball / ball / count 1-2")
+      == failure(1, "g1.game:7: {goes_down}")
+    expect run_game("abe", "top 1 / foul / count 3-0") == failure(1, "g1.game:6: {goes_down}")
+    expect run_game("abe", "top 1 / out / out / out / count 1-0")
+      == failure(1, "g1.game:8: no half-inning is under way")
+    expect run_game("abe", "sub home vic wes / top 1 / count 1-0", "vic") == failure(
+      1,
+      "g1.game:6: a pitcher line is needed, since the pitcher was taken out of the order",
+    )
   })
 }
