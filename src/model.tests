@@ -37,7 +37,7 @@ type Scorekeeper {
   substitutes: Int = 0,
   // What has happened in a turn that a departed player had a stake in.
   overlaps: Set<Text> = Set(),
-  // The file's size at each point where a call was due, and had to wait for a pitcher line.
+  // The file's size at each point where a call or a count had to wait for a pitcher line.
   held_up_at: List<Int> = [],
 }
 
@@ -210,14 +210,17 @@ fn Scorekeeper.write_moves(edit self, runners: [Runner]) {
   }
 }
 
-fn Scorekeeper.play(edit self, edit rng: random.Rng, call: Str) {
+fn Scorekeeper.wait_for_pitcher(edit self, edit rng: random.Rng) {
   fielding = 1 - @batting()
   if @owes_pitcher_line[fielding] {
     @held_up_at.push(@file.size)
     @name_pitcher(edit rng, fielding)
     @file += "\n"
   }
+}
 
+fn Scorekeeper.play(edit self, edit rng: random.Rng, call: Str) {
+  @wait_for_pitcher(edit rng)
   @file += call
   @rows_passed.extend(@rows_now())
   is_thrown = call is not "automatic_ball" | "automatic_strike" | "intentional_walk"
@@ -248,6 +251,20 @@ fn Scorekeeper.play(edit self, edit rng: random.Rng, call: Str) {
     @turns_taken[@batting()] += 1
     @start_fresh()
   }
+}
+
+// The scorer reads the count off the scoreboard, after missing any number of pitches, or none.
+fn Scorekeeper.give_count(edit self, edit rng: random.Rng) {
+  @wait_for_pitcher(edit rng)
+  balls = @balls + rng.below(4 - @balls)
+  strikes = @strikes + rng.below(3 - @strikes)
+  @file += "count {balls}-{strikes}"
+  @witness("a count line")
+
+  // However a turn gets away from 0-0, it has been there.
+  if @balls + @strikes == 0 and balls + strikes > 0 { @rows_passed.extend(@rows_now()) }
+  @balls = balls
+  @strikes = strikes
 }
 
 // Returns the calls that could end the turn now, whatever the count.
@@ -298,7 +315,7 @@ fn Scorekeeper.name_pitcher(edit self, edit rng: random.Rng, team: Int) {
 fn pick(edit rng: random.Rng, words: [Text]) -> Text { words[rng.below(words.size)] }
 
 // Substitutions and runners' outs are far commoner here than in real games, so that they overlap.
-fn Scorekeeper.take_step(edit self, edit rng: random.Rng) {
+fn Scorekeeper.take_step(edit self, edit rng: random.Rng, misses_pitches: Bool) {
   match rng.below(20) {
     0 | 1 => @replace_batter(@batting(), @slot())
     2 => {
@@ -314,6 +331,7 @@ fn Scorekeeper.take_step(edit self, edit rng: random.Rng) {
       @run(edit rng, none, 8)
     }
     8 => @play(edit rng, pick(edit rng, ["automatic_ball", "automatic_strike"]))
+    9..=11 if misses_pitches => @give_count(edit rng)
     else => @play(edit rng, pick(edit rng, ["ball", "ball", "ball", "strike", "foul"]))
   }
 
@@ -388,11 +406,13 @@ fn add_figures(edit figures: Figures, prefix: Str, line: Line) {
   }
 }
 
-const seed_count = 400
+// The files from the first 400 seeds have no count lines.
+const first_seed_with_counts = 400
+const seed_count = 600
 
 fn scored(seed: Int) -> Scorekeeper {
   var rng = random.new(seed), keeper = Scorekeeper()
-  for _ in 0..600 { keeper.take_step(edit rng) }
+  for _ in 0..600 { keeper.take_step(edit rng, seed >= first_seed_with_counts) }
   keeper
 }
 
@@ -412,14 +432,14 @@ test "the library agrees with the scorekeeper on every row, within it and throug
   expect library_row_figures(keeper.file + "end\n", keeper.players()) == keeper.row_figures
 }
 
-test "any call in place of a pitcher line that's owed is refused on its line" {
+test "any call or count in place of a pitcher line that's owed is refused on its line" {
   keeper = scored(each(0..20))
   expect not keeper.held_up_at.is_empty()
   for size in keeper.held_up_at {
     written = keeper.file[..size]
-    for call in Call.all {
+    for line in Call.all.map(call => "{call.name}") + ["count 3-2"] {
       var archive = Archive()
-      expect archive.add_file("{written}{call.name}\nend\n") fails BadLine {
+      expect archive.add_file("{written}{line}\nend\n") fails BadLine {
         line_number: written.count("\n") + 1,
         problem: :impossible(:needs_pitcher),
       }
@@ -437,6 +457,7 @@ test "each kind of play meets each kind of interrupted turn in the scorekeeper's
     "an automatic runner's half",
     "a new game",
     "a pitcher staying on",
+    "a count line",
   ]
   for call in Call.all {
     if call != :foul { plays.push("ending on {call.name}") }

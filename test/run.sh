@@ -57,6 +57,17 @@ Count  Pitches  PA  AB  H  2B  3B  HR  BB  HBP  SO  AVG  OBP  SLG
 Total  1000000   0   0  0   0   0   0   0    0   0    -    -    -
 END
 
+# An old scoresheet gives only the count that each turn ended on. Every turn still begins at 0-0.
+awk '$0 != "strike" { print; next } ++strikes % 3 == 0 { print "count 1-2"; print }' season > counts
+"$PROGRAM" hp counts --by count --through > out
+diff - out <<'END'
+As a pitcher (passed through)
+Count  Pitches     PA     AB  H  2B  3B  HR  BB  HBP     SO   AVG   OBP   SLG
+0-0      65610  65610  65610  0   0   0   0   0    0  65610  .000  .000  .000
+1-2      65610  65610  65610  0   0   0   0   0    0  65610  .000  .000  .000
+Total    65610  65610  65610  0   0   0   0   0    0  65610  .000  .000  .000
+END
+
 # A fourth out in the last game is refused, and nothing is printed.
 sed '$s/end/out/' season > damaged
 code=0
