@@ -144,7 +144,8 @@ The proofs cover every call that returns or fails. They don't rule out a panic.
 - Lineups and events are accepted exactly when the rules here and in [NOTES.md](NOTES.md) allow them, and a refused event leaves the game as it was. Nobody plays for both teams at once, or comes back for a team that he has left.
 - Once a player is taken out of the order, no pitch is charged to him until a pitching change names him.
 - A completed turn gives one result to one batter and one pitcher, in the situation before its last pitch. Each call but an automatic one or an intentional walk gives a pitch to the batter who saw it and the pitcher who threw it.
-- A turn passes through the situation just before each of its calls, and no other, starting with one at 0-0. Substitutions and runners' moves don't change what it has passed through, and the next turn starts with nothing. Each credit carries all of that so far.
+- Giving the count sets it, credits no pitch and no result, and leaves the runners, the outs and the players as they were. Giving the count that already stands changes nothing. Within a turn, neither the balls nor the strikes ever go down.
+- A turn passes through the situation just before each of its calls, and the one at 0-0 if a given count takes it from there, and no other. So it always starts with one at 0-0. Substitutions and runners' moves don't change what it has passed through, and the next turn starts with nothing. Each credit carries all of that so far.
 - A strikeout goes to the first batter who left that turn with two strikes, and a walk to the first pitcher who left it with at least two balls and more balls than strikes. Every other result goes to the players who finished the turn.
 - Runners end up where their moves or the result put them, and none vanishes or appears. On a foul, a hit batter or a call with no pitch, only forced runners move.
 - The third out, and nothing else, ends a half-inning, and the other side bats next.
@@ -172,7 +173,7 @@ The proofs cover every call that returns or fails. They don't rule out a panic.
 - Building the table: that it has every row but the empty ones, the titles, which figure goes in which cell, and the order and layout.
 - That the command reads every file and shows the player and the grouping that were asked for, with or without `--through`, and its exit codes.
 
-The tests also compare random games with an independent scorekeeper, on every row of every table, and check that each way of ending a turn there meets both a departed batter and a departed pitcher. A script runs a season of 2,430 games and a turn of a million fouls through the built command, and another calls the library from a new project.
+The tests also compare random games, with and without `count` lines, with an independent scorekeeper, on every row of every table, and check that each way of ending a turn there meets both a departed batter and a departed pitcher. A script runs a season of 2,430 games, the same season with only each turn's last count, and a turn of a million fouls through the built command, and another calls the library from a new project.
 
 ## What's checked at run time
 

@@ -159,6 +159,19 @@ pub fn Game.apply(edit self, event: Event) -> Credit? fails Impossible {
 
   claim if succeeds and result is some(credit) { credit.has_passed_start() }
 
+  // Neither the balls nor the strikes go down until the turn or the half-inning is over.
+  claim if succeeds and result?.appearance is none and @field is not none {
+    @turn.count.balls >= old @turn.count.balls and @turn.count.strikes >= old @turn.count.strikes
+  }
+
+  // Giving the count credits nobody, and touches only the turn, or nothing if it stood there
+  // already.
+  claim if succeeds and event is :count(count) {
+    result is none
+      and identical(self, Game { ..old self, turn: @turn })
+      and (count != old @turn.count or @turn == old @turn)
+  }
+
   // The teams never change sides while a turn goes on.
   claim if @field is not none { @half == old @half }
 
