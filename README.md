@@ -138,31 +138,32 @@ Each credit carries what its turn had passed through before it, so credits can b
 
 ## What's proved
 
-The proofs cover every call that returns or fails. They don't rule out a panic.
+The proofs cover every call that returns or fails. They don't rule out a panic. Where a rule below speaks of a turn's fresh start, or of the 0-0 that it starts from, the proof takes that start from the code. That it's really 0-0, with nothing passed through and no departed player, is only tested.
 
 **A game** (`Game.new` and `Game.apply`)
 - Lineups and events are accepted exactly when the rules here and in [NOTES.md](NOTES.md) allow them, and a refused event leaves the game as it was. Nobody plays for both teams at once, or comes back for a team that he has left.
-- Once a player is taken out of the order, no pitch is charged to him until a pitching change names him.
+- Once a player is taken out of the order, he is charged with no pitch as a pitcher until a pitching change names him.
 - A completed turn gives one result to one batter and one pitcher, in the situation before its last pitch. Each call but an automatic one or an intentional walk gives a pitch to the batter who saw it and the pitcher who threw it.
 - Giving the count sets it, credits no pitch and no result, and leaves the runners, the outs and the players as they were. Giving the count that already stands changes nothing. Within a turn, neither the balls nor the strikes ever go down.
-- A turn passes through the situation just before each of its calls, and the one at 0-0 if a given count takes it from there, and no other. So it always starts with one at 0-0. Substitutions and runners' moves don't change what it has passed through, and the next turn starts with nothing. Each credit carries all of that so far.
+- A turn passes through the situation just before each of its calls. If it opens with a given count instead, it also passes through 0-0, with the bases at that moment. It passes through nothing else, and substitutions and runners' moves don't change that.
+- Each credit carries all that its turn has passed through so far, which always includes 0-0. After a completed turn, the next one starts fresh.
 - A strikeout goes to the first batter who left that turn with two strikes, and a walk to the first pitcher who left it with at least two balls and more balls than strikes. Every other result goes to the players who finished the turn.
 - Runners end up where their moves or the result put them, and none vanishes or appears. On a foul, a hit batter or a call with no pitch, only forced runners move.
 - The third out, and nothing else, ends a half-inning, and the other side bats next.
-- If that out comes partway through a turn, its pitches count and no plate appearance is recorded. Whatever happens in between, that place in the order leads off the team's next inning, at 0-0 and with no departed player to be charged.
+- If that out comes partway through a turn, the turn's pitches count and no plate appearance is recorded. Whatever happens in between, that place in the order leads off the team's next inning, and starts fresh.
 
 **The totals** (`Splits` and `Archive.add_file`)
-- A credit adds its pitch and its result once each for their batter and pitcher, and changes no other figure. They count in the total, `within` each row that has the credit's situation, and `through` each row that its turn had passed through by then. Each counts exactly once in those rows, and in no other.
-- Each group has just the situations that are listed for it above. Without `--through`, the first three add up to the total, and so do `Bases empty` and `Runners on`.
+- A pitch or a result is added for its batter and its pitcher, and for nobody else. It counts exactly once in the total, once `within` each row that has its situation, and once `through` each row that its turn had passed through by then. No other figure changes.
+- Each group has just the situations that are listed for it above, though the title that it's printed under is only tested. Without `--through`, the first three add up to the total, and so do `Bases empty` and `Runners on`.
 - In an archive, every player's line through `0-0` equals his total, whatever files were added or refused.
 - A refused file changes nothing: neither the totals nor the counted game IDs.
-- An accepted file adds each credit of each of its games, and nothing else. A file is accepted exactly when it holds whole games, with no bad line and no game ID that has been counted or comes twice. This proof starts from the parser's answer for each line.
+- An accepted file adds each credit of each of its games, and nothing else. A file is accepted exactly when it holds whole games, with no bad line and no game ID that has been counted or comes twice. Parsing each line is only tested.
 - For pitches and for each kind of result, a player's situations add up to his total.
 - `Breakdown.grouped` gives each key the sum of its own situations, and those add up to the total. That's proved for the situation, the count and the bases as keys, and not for others that a caller might pass.
 - PA is the number of results, and AB leaves out just those that the official rule does.
 
 **The command**
-- A row's label names its count, its bases or both, or is its group's title, and no two rows share a label.
+- A row for a count, for bases or for both is labeled with just those. No two rows share a label.
 - If any file is refused or can't be read, no statistics are printed, even for the files before it.
 
 ## What's only tested
