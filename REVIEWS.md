@@ -19,3 +19,20 @@ Each of these is what README.md or NOTES.md says, but could mislead an analyst, 
 4. **A player who has left may enter for the other team, even in the same turn.** After `top 1 / strike / strike / sub away abe wes / pitcher home abe / strike`, abe has struck himself out. The line is more likely a slip, or two men with one name.
 
 The owner has already settled the other gaps that README.md names, and they behave as it says: `home_run 1x` with two outs is a home run, and a file that's empty or cut between games is accepted.
+
+## 2027-01-06, second review, at bdbafe2
+
+**No bug found.** I looked where the review above didn't.
+
+### What I tried
+- **Every play,** through the library from a new project: each call and `runners`, with each choice of a move or none for the batter and each base, for all bases and outs, at 0-0 and at 3-2 after both the batter and the pitcher had left. A Python model of the documented rules, written after I'd read the code, agreed on all 1,119,744: on which 24,975 are accepted, and on the bases, the outs, the result, who is charged and who bats next.
+- **Rules that meet:** a pitcher who leaves the mound and returns in one turn, a double switch, a third out on ball four, a substitute's uncaught third strike or strikeout into a double play, a reliever's intentional walk, and a pinch runner for the automatic runner.
+- **Text:** 126 control, format and space characters, each in six places on a line; odd inning numbers; files joined with no last line ending; and files that end in Ctrl-Z or zeros.
+- **Paths and output:** odd file names, one of them not UTF-8, `..` after a link, a folder, the command piped into itself, and output that's full or closed.
+- **Other shapes of large input:** 500,000 players, 200,000 turns with runners moving in random order, a 38 MB comment, 2,000,000 moves on a line, and a substitute's strikeout on each side of a file's 50,000th credit. The slowest took 1.2 s. Two took much memory, though no real user would have either: 1.4 GB for the 500,000 players, and 1.9 GB for 20,000 pitches to a batter with a 100,000-byte name.
+
+### For the owner to decide
+These follow from README.md and NOTES.md, but could mislead with no warning. The games are written as in the review above, whose four questions are still open.
+
+1. **One line too many or too few can give every later turn of that team to the wrong batter.** No line says who is up, so nothing notices. In `top 1 / home_run / out / out / out / bottom 1 / out / out / out / top 2 / double`, the double is eli's. Leave out `home_run`, and it's dan's. A scorer who writes a strikeout as `strike / strike / strike / out` gives ben an out that he never made, and `ball / ball / ball / ball / intentional_walk` walks both abe and ben. "How far the scorer is trusted" doesn't name this case. Should a scorer be able to name the batter, as a check?
+2. **More characters than the three named above make a second player.** After `top 1 / pitcher home zed / home_run`, zed has no statistics if any of 102 of the characters that I tried is next to his name. Among them are NUL, DEL, the direction marks U+202A to U+202E, and U+1680 and U+205F, the only two Unicode spaces that are taken as part of a name. Should those two and the control characters be refused?
