@@ -401,3 +401,34 @@ test "a bad count line is reported with its reason, and nothing is printed" with
     )
   })
 }
+
+test "a turn passes through the count that a count line takes it from" with scenarios {
+  with_tool(() => {
+    events = "top 1 / strike / count 2-2 / out"
+    expect printed("abe --by count --through", events) == """
+      As a batter (passed through)
+      Count  Pitches  PA  AB  H  2B  3B  HR  BB  HBP  SO   AVG   OBP   SLG
+      0-0          2   1   1  0   0   0   0   0    0   0  .000  .000  .000
+      0-1          1   1   1  0   0   0   0   0    0   0  .000  .000  .000
+      2-2          1   1   1  0   0   0   0   0    0   0  .000  .000  .000
+      Total        2   1   1  0   0   0   0   0    0   0  .000  .000  .000
+
+      """
+    expect through("abe --by group", events).has("Pitcher ahead: 1, 1 PA")
+  })
+}
+
+test "a given count is passed through with the bases at the count line that changes it"
+    with scenarios {
+  with_tool(() => {
+    events =
+      "top 1 / single / ball / count 1-1 / count 1-1 / runners 1-2 / count 2-2 / foul / strike"
+    expect through("ben", events) == [
+      "0-0 1..: 3, 1 PA, 1 SO",
+      "1-0 1..: 2, 1 PA, 1 SO",
+      "1-1 .2.: 2, 1 PA, 1 SO",
+      "2-2 .2.: 2, 1 PA, 1 SO",
+      "Total: 3, 1 PA, 1 SO",
+    ]
+  })
+}
