@@ -261,8 +261,8 @@ fn Scorekeeper.give_count(edit self, edit rng: random.Rng) {
   @file += "count {balls}-{strikes}"
   @witness("a count line")
 
-  // However a turn gets away from 0-0, it has been there.
-  if @balls + @strikes == 0 and balls + strikes > 0 { @rows_passed.extend(@rows_now()) }
+  // However a turn gets away from a count, it has been there.
+  if balls + strikes > @balls + @strikes { @rows_passed.extend(@rows_now()) }
   @balls = balls
   @strikes = strikes
 }

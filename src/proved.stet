@@ -2,6 +2,7 @@
 import ./archives { Archive }
 import ./baseball { Count, Player }
 import ./games { Event, Game, Side }
+import ./situations { Row }
 import ./splits { Breakdown, Role }
 import ./stats { Stat }
 import ./turns { Turn }
@@ -55,6 +56,27 @@ pub fn removed_player_throws_no_pitch(
     credit = game.apply(event) catch _ { continue }
     if event is :pitching_change(_, named) and named == leaving { return true }
     if credit?.pitch is some(matchup) and matchup.pitcher == leaving { return false }
+  }
+
+  true
+}
+
+// Once a turn has stood at a count, however it got there and however it left, its later pitches and
+// its result have all passed through that count.
+pub fn no_known_count_is_missed(take game: Game, later: [Event]) -> Bool {
+  claim result
+
+  stood = game.turn.count
+  for event in later {
+    invariant game.turn.count == stood or game.turn.trail.meets(:count(stood))
+
+    given = game.apply(event) catch _ { continue }
+    if given is some(credit) {
+      trail = credit.trail()
+      if not Row.count(stood).situations().any(situation => trail.has(situation)) { return false }
+    }
+
+    if given?.appearance is not none or game.field is none { return true }
   }
 
   true
