@@ -1,7 +1,7 @@
 # Notes
 
 ## Open questions about the spec
-- Has a turn that opens with a line such as `count 3-1` passed through 0-0? No call was made there, and the ticket for `count` gives nothing to the counts that it skips, but rule 10 needs every turn in the `0-0` row. Rule 10 is kept: the turn passes through 0-0, with the bases as they stand at that line. So with `--through` it's also in `Even`, and in the rows for those bases. Tables without `--through` aren't affected.
+None.
 
 ## Rules that must always hold
 1. Every completed turn belongs to exactly one batter and one pitcher.
@@ -17,13 +17,14 @@
 11. Without `--through`, a group is the sum of its situations. So `Batter ahead`, `Even` and `Pitcher ahead` add up to Total, and so do `Bases empty` and `Runners on`.
 12. A `count` line never adds a pitch or a result to anyone's Total.
 13. Within a turn, neither the balls nor the strikes ever go down.
+14. With `--through`, a turn's result counts exactly once in every count at which the file shows that it stood.
 
 ## Other rules
 - When several players leave one turn, the first who qualifies is charged, whatever the count did afterward.
 - Without `--through`, a result belongs to the count and the bases just before the pitch that ended the turn. That holds for a player who had already left, too, so a batter who left at 0-2 can have a strikeout at 3-2.
 - A player who leaves after a `count` line leaves at that count, and one who left before it isn't affected by it.
 - Each pitch stays with the batter who saw it and the pitcher who threw it, even when the result goes to someone else.
-- A turn passes through the count and bases just before each of its calls, whether or not the call is a pitch. It doesn't pass through a situation in which no call is made, except for 0-0 when a `count` line takes it from there. So `ball`, `count 2-1`, `count 3-2`, `out` passes through only 0-0 and 3-2.
+- A turn passes through the count and bases just before each of its calls, whether or not the call is a pitch, and just before each `count` line that changes the count. It passes through nothing else. So `ball`, `count 2-1`, `count 3-2`, `out` passes through only 0-0, 1-0, 2-1 and 3-2.
 - A `count` line that gives the count that already stands is still refused between half-innings, and while the team in the field needs a `pitcher` line.
 - A substitution doesn't restart what a turn has passed through, and `--through` doesn't change who is credited. So a player can have figures in rows from before he came in, or after he left.
 - A batter who starts fresh has passed through nothing. His unfinished turn's pitches stay in its rows.

@@ -52,7 +52,9 @@ Count  Pitches  PA  AB  H  2B  3B  HR  BB  HBP  SO   AVG   OBP   SLG
 Total        2   1   1  0   0   0   0   0    0   1  .000  .000  .000
 ```
 
-A turn passes through the count and bases just before each of its calls. If a [`count` line](#missed-pitches) takes it from 0-0, it passes through 0-0 too, with the bases at that line. Its result counts once in every row that it passed through. A pitch counts once in every row that it had passed through so far, so Pitches says how many were thrown from that point on. **These rows overlap, so they don't add up to Total,** which is the same as without the option. By count, the `0-0` row equals Total.
+A turn passes through the count and bases just before each of its calls, and just before each [`count` line](#missed-pitches) that changes the count. Its result counts once in every row that it passed through. A pitch counts once in every row that it had passed through so far, so Pitches says how many were thrown from that point on. **These rows overlap, so they don't add up to Total,** which is the same as without the option. By count, the `0-0` row equals Total.
+
+**Where pitches were missed, a row holds only the turns that are known to have reached it.** A turn that opens with `count 3-1` has passed through 0-0, but isn't in the rows for 1-0 or 0-1, though it must have reached one of them.
 
 ## Game files
 
@@ -145,8 +147,8 @@ The proofs cover every call that returns or fails. They don't rule out a panic. 
 - Once a player is taken out of the order, he is charged with no pitch as a pitcher until a pitching change names him.
 - A completed turn gives one result to one batter and one pitcher, in the situation before its last pitch. Each call but an automatic one or an intentional walk gives a pitch to the batter who saw it and the pitcher who threw it.
 - Giving the count sets it, credits no pitch and no result, and leaves the runners, the outs and the players as they were. Giving the count that already stands changes nothing. Within a turn, neither the balls nor the strikes ever go down.
-- A turn passes through the situation just before each of its calls. If it opens with a given count instead, it also passes through 0-0, with the bases at that moment. It passes through nothing else, and substitutions and runners' moves don't change that.
-- Each credit carries all that its turn has passed through so far, which always includes 0-0. After a completed turn, the next one starts fresh.
+- A turn passes through the situation just before each of its calls. When it's given a different count, it also passes through the count that it leaves, with the bases at that moment. It passes through nothing else, and substitutions and runners' moves don't change that.
+- Each credit carries all that its turn has passed through so far, which includes 0-0 and every other count at which it has stood. After a completed turn, the next one starts fresh.
 - A strikeout goes to the first batter who left that turn with two strikes, and a walk to the first pitcher who left it with at least two balls and more balls than strikes. Every other result goes to the players who finished the turn.
 - Runners end up where their moves or the result put them, and none vanishes or appears. On a foul, a hit batter or a call with no pitch, only forced runners move.
 - The third out, and nothing else, ends a half-inning, and the other side bats next.

@@ -237,8 +237,7 @@ spec fn is_right_credit(before: Game, event: Event, given: Credit?) -> Bool {
 }
 
 // Until it's over, the turn remembers each batter and pitcher who leaves it, and the situation
-// before each of its calls, and 0-0 if it's given a count that skips on from there, and nothing
-// else.
+// before each of its calls and before each new count that it's given, and nothing else.
 spec fn is_right_turn(before: Game, event: Event, after: Game) -> Bool {
   if after.field is none { return after.turn == Turn {} }
   if event is :play(call, _) {
@@ -250,8 +249,8 @@ spec fn is_right_turn(before: Game, event: Event, after: Game) -> Bool {
 
   if event is :count(count) {
     field = before.field else return false
-    trail = if before.turn.count == Count {} and count != Count {} {
-      before.turn.trail.plus(Situation { count: Count {}, bases: field.bases })
+    trail = if count != before.turn.count {
+      before.turn.trail.plus(Situation { count: before.turn.count, bases: field.bases })
     } else {
       before.turn.trail
     }
@@ -385,9 +384,9 @@ fn Game.skip_to(edit self, count: Count) {
     fail Impossible.count_goes_down
   }
 
-  // Every turn passes through 0-0, even if no call is written there, so that row equals the total.
-  if @turn.count == Count {} and count != Count {} {
-    @turn.trail = @turn.trail.plus(Situation { count: Count {}, bases: field.bases })
+  // The turn has passed through the count that it leaves, even if no call was written there.
+  if count != @turn.count {
+    @turn.trail = @turn.trail.plus(Situation { count: @turn.count, bases: field.bases })
   }
 
   @turn.count = count

@@ -197,7 +197,7 @@ fn Game.give(edit self, balls: Balls, strikes: Strikes) {
   _ = @apply(:count(Count { balls, strikes }))
 }
 
-test "a count that's given changes only the count, and is refused if either part would go down" {
+test "a given count changes only the count and the trail, and is refused if a part would go down" {
   var game = started()
   _ = game.pitch([:out, :single, :ball, :strike])
   _ = game.apply(:substitution(:away, "a3", "x"))
@@ -210,7 +210,9 @@ test "a count that's given changes only the count, and is refused if either part
     expect game == before
   } else {
     expect game.apply(:count(count)) is none
-    expect game == Game { ..before, turn: Turn { ..before.turn, count } }
+    left = Situation { count: before.turn.count, bases: Bases { first: true } }
+    trail = if count == left.count { before.turn.trail } else { before.turn.trail.plus(left) }
+    expect game == Game { ..before, turn: Turn { ..before.turn, count, trail } }
   }
 }
 
@@ -220,12 +222,16 @@ test "giving 0-0 at the start of a turn changes nothing" {
   expect game == started()
 }
 
-test "a turn that skips on from 0-0 passes through it, and through no other count without a call" {
-  var game = started()
-  if each(false, true) { _ = game.pitch([:ball]) }
+test "a turn passes through each count that it skips on from, and through none that it skips" {
+  var game = started(), known: List<(Int, Int)> = [(0, 0), (2, 1), (3, 2)]
+  if each(false, true) {
+    _ = game.pitch([:ball])
+    known.push((1, 0))
+  }
+
   game.give(2, 1)
   game.give(3, 2)
-  expect game.pitch([:out]).trail() == trail_of([(0, 0), (3, 2)])
+  expect game.pitch([:out]).trail() == trail_of(known)
 }
 
 test "a count is refused between half-innings, and while the team in the field needs a pitcher" {
