@@ -432,3 +432,33 @@ test "a given count is passed through with the bases at the count line that chan
     ]
   })
 }
+
+test "a player can't strike himself out, or walk himself" with scenarios {
+  events: Str = each(
+    "top 1 / strike / strike / sub away abe wes / pitcher home abe / strike",
+    "top 1 / ball / ball / pitcher home zed / sub away abe vic / ball / ball",
+  )
+  with_tool(() => {
+    expect run_game("vic", events) == failure(1, "g1.game:8: a player can't face himself")
+  })
+}
+
+test "a batter who has left may enter for the other team, and pitch once his turn is over"
+    with scenarios {
+  with_tool(() => {
+    events = "top 1 / strike / strike / sub away abe wes / sub home kit abe / strike"
+      + " / pitcher home abe / single"
+    expect printed("abe --by bases", events) == """
+      As a batter
+      Bases  Pitches  PA  AB  H  2B  3B  HR  BB  HBP  SO   AVG   OBP   SLG
+      ...          2   1   1  0   0   0   0   0    0   1  .000  .000  .000
+      Total        2   1   1  0   0   0   0   0    0   1  .000  .000  .000
+
+      As a pitcher
+      Bases  Pitches  PA  AB  H  2B  3B  HR  BB  HBP  SO    AVG    OBP    SLG
+      ...          1   1   1  1   0   0   0   0    0   0  1.000  1.000  1.000
+      Total        1   1   1  1   0   0   0   0    0   0  1.000  1.000  1.000
+
+      """
+  })
+}
