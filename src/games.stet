@@ -159,6 +159,12 @@ pub fn Game.apply(edit self, event: Event) -> Credit? fails Impossible {
 
   claim if succeeds and result is some(credit) { credit.has_passed_start() }
 
+  // Nobody is both the batter and the pitcher of one pitch or one result.
+  claim if succeeds and result?.pitch is some(matchup) { matchup.batter != matchup.pitcher }
+  claim if succeeds and result?.appearance is some(appearance) {
+    appearance.charged.batter != appearance.charged.pitcher
+  }
+
   // Neither the balls nor the strikes go down until the turn or the half-inning is over.
   claim if succeeds and result?.appearance is none and @field is not none {
     @turn.count.balls >= old @turn.count.balls and @turn.count.strikes >= old @turn.count.strikes
