@@ -18,6 +18,7 @@ None.
 12. A `count` line never adds a pitch or a result to anyone's Total.
 13. Within a turn, neither the balls nor the strikes ever go down.
 14. With `--through`, a turn's result counts exactly once in every count at which the file shows that it stood.
+15. Nobody is both the batter and the pitcher of one pitch or one result.
 
 ## Other rules
 - When several players leave one turn, the first who qualifies is charged, whatever the count did afterward.
@@ -40,7 +41,7 @@ None.
 - A batting order has nine different players. Batting out of order can't be written.
 - A player who has left can't come back for that team, but a pitcher who stays in the order may pitch again. To move a pitcher into the order, write the `sub` before the `pitcher` line.
 - A `pitcher` line may name the current pitcher only when his team needs that line. He then hasn't left the mound, so it's no departure for the walk rule, and he still can't bat again.
-- Nobody plays for both teams at once.
+- Nobody plays for both teams at once. A change that would break this rule is refused for it, even if the player would also face himself.
 - Runners can't share a base, pass each other or go back. Sharing and passing aren't checked on a play that makes the third out. A fourth out is refused, so a force on a runner for the third out is written as `fielders_choice 1x`, and not `out 1x`.
 - Nobody stops short of the base that the result gives him, and the batter can't run on an `out` or be put out on a `home_run`.
 - On a foul, a hit batter or a call with no pitch, only forced runners move.

@@ -81,6 +81,7 @@ Otherwise names match byte for byte, and there's no roster to check them against
 - **A move** names a runner by where he was (`B` for the batter, `1`, `2` or `3`), and then where he ends up (`-1`, `-2`, `-3`, `-H`, or `x` for out). `single 2-H 1-3` scores a run, `out 1x` is a double play, and `strike B-1` is an uncaught third strike.
 - **Without a move,** the batter goes where the result puts him, everyone scores on a home run, and forced runners move up on a walk, a hit batter or interference. Other runners stay.
 - **After a `sub` takes the current pitcher out of the order,** his team needs a `pitcher` line before its next call in the field. Until then every such call is refused, and so is a `count` line, though other lines are taken and the game may end. The line may name the same man, as for a two-way player who pitches on. If the `pitcher` line came before the `sub`, nothing more is needed.
+- **A player who has left may enter for the other team,** as in a suspended game, but he can't face himself. So a `pitcher` line for the team in the field can't name the departed batter who'd be charged with this turn's strikeout, and a `sub` can't replace the man at bat with the departed pitcher who'd be charged with its walk.
 
 ### Missed pitches
 
@@ -150,6 +151,7 @@ The proofs cover every call that returns or fails. They don't rule out a panic. 
 - A turn passes through the situation just before each of its calls. When it's given a different count, it also passes through the count that it leaves, with the bases at that moment. It passes through nothing else, and substitutions and runners' moves don't change that.
 - Each credit carries all that its turn has passed through so far, which includes 0-0 and every other count at which it has stood. After a completed turn, the next one starts fresh.
 - A strikeout goes to the first batter who left that turn with two strikes, and a walk to the first pitcher who left it with at least two balls and more balls than strikes. Every other result goes to the players who finished the turn.
+- Nobody is both the batter and the pitcher of one pitch or one result.
 - Runners end up where their moves or the result put them, and none vanishes or appears. On a foul, a hit batter or a call with no pitch, only forced runners move.
 - The third out, and nothing else, ends a half-inning, and the other side bats next.
 - If that out comes partway through a turn, the turn's pitches count and no plate appearance is recorded. Whatever happens in between, that place in the order leads off the team's next inning, and starts fresh.

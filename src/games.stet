@@ -43,12 +43,17 @@ pub fn Credit.trail(self) -> Trail {
 
 pub spec fn Credit.has_passed_start(self) -> Bool { @trail().meets(:count(Count {})) }
 
+// The departed players who would be charged if the turn ended in a strikeout, or in a walk.
+data Stakes { strikeout: Player? = none, walk: Player? = none }
+
 pub type Game {
   pub readonly away: Team,
   pub readonly home: Team,
   pub readonly half: Half = Half { inning: 1, batting: :away },  // Between halves, the next one.
   pub readonly field: Field? = none,                             // It's none between halves.
   pub readonly turn: Turn = Turn {},
+  // These follow from the turn, and are kept so that a change needn't search all its departures.
+  stakes: Stakes = Stakes {},
 }
   // No count, trail or departed player is carried into the next half-inning.
   claim if @field is none { @turn == Turn {} }
@@ -57,6 +62,15 @@ pub type Game {
   // Nobody plays for both teams at once.
   claim not @home.is_playing(@away.pitcher)
     and every player in @away.order { not @home.is_playing(player) }
+  // The stakes name the players whom the turn would charge, and neither is facing himself.
+  claim @stakes.strikeout
+    == @turn.departed_batters.first_where(left => turns.batter_keeps_strikeout(left.count))?.player
+  claim @stakes.walk
+    == @turn.departed_pitchers.first_where(left => turns.pitcher_keeps_walk(left.count))?.player
+  claim match @half.batting {
+    :away => @stakes.strikeout != @home.pitcher and @stakes.walk != @away.batter()
+    :home => @stakes.strikeout != @away.pitcher and @stakes.walk != @home.batter()
+  }
 
 pub fn Game.new(away: Lineup, home: Lineup) -> Game fails Impossible {
   claim succeeds == (away.has_no_repeats() and home.has_no_repeats() and are_apart(away, home))
@@ -214,8 +228,13 @@ spec fn is_possible(game: Game, event: Event) -> Bool {
     :runners(moves) => game.field is some(field) and field.allows(none, moves, false)
     :substitution(side, leaving, entering) => game.team(side).allows_substitution(leaving, entering)
       and not is_opponent(game, side, entering)
-    :pitching_change(side, entering) =>
-      game.team(side).allows_pitcher(entering) and not is_opponent(game, side, entering)
+      and not (side == game.half.batting
+        and leaving == game.matchup().batter
+        and entering == game.turn.charged(:walk, game.matchup()).pitcher)
+    :pitching_change(side, entering) => game.team(side).allows_pitcher(entering)
+      and not is_opponent(game, side, entering)
+      and not (side != game.half.batting
+        and entering == game.turn.charged(:strikeout, game.matchup()).batter)
     :count(count) => game.field is not none
       and not (if game.half.batting == :away { game.home } else { game.away }).needs_pitcher
       and count.balls >= game.turn.count.balls
@@ -376,6 +395,7 @@ fn Game.play(edit self, call: Call, moves: [Move]) -> Credit {
     @turn.trail = credit.trail()
   } else {
     @turn = Turn {}
+    @stakes = Stakes {}
     edit batting = if @half.batting == :away { @away } else { @home }
     batting.call_next_batter()
   }
@@ -404,6 +424,7 @@ fn Game.settle(edit self, field: Field?) {
   @field = field
   if field is none {
     @turn = Turn {}
+    @stakes = Stakes {}
     @half = match @half.batting {
       :away => Half { inning: @half.inning, batting: :home }
       :home => Half { inning: @half.inning + 1, batting: :away }
@@ -414,19 +435,27 @@ fn Game.settle(edit self, field: Field?) {
 fn Game.substitute(edit self, side: Side, leaving: Player, entering: Player) {
   if @team(side.other()).is_playing(entering) { fail Impossible.on_both_teams }
   is_at_bat = @field is not none and side == @half.batting and leaving == @team(side).batter()
+  if is_at_bat and @stakes.walk == entering { fail Impossible.faces_himself }
   edit team = if side == :away { @away } else { @home }
   team.substitute(leaving, entering)
   if is_at_bat {
     @turn.departed_batters.push(Departure { player: leaving, count: @turn.count })
+    if @stakes.strikeout is none and turns.batter_keeps_strikeout(@turn.count) {
+      @stakes.strikeout = leaving
+    }
   }
 }
 
 fn Game.change_pitcher(edit self, side: Side, entering: Player) {
   if @team(side.other()).is_playing(entering) { fail Impossible.on_both_teams }
+  if side != @half.batting and @stakes.strikeout == entering { fail Impossible.faces_himself }
   departure = Departure { player: @team(side).pitcher, count: @turn.count }
   edit team = if side == :away { @away } else { @home }
   team.change_pitcher(entering)
   if @field is not none and side != @half.batting and entering != departure.player {
     @turn.departed_pitchers.push(departure)
+    if @stakes.walk is none and turns.pitcher_keeps_walk(@turn.count) {
+      @stakes.walk = departure.player
+    }
   }
 }

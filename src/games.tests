@@ -259,3 +259,59 @@ test "a runner's third out drops a count that was given" {
   _ = game.apply(:runners(caught_stealing))
   expect game.turn == Turn {}
 }
+
+test "of the batters who left a turn, only the one who keeps its strikeout can't pitch in it" {
+  var game = started()
+  strikes = each(0..3)
+  game.give(each(0..4), strikes)
+  _ = game.apply(:substitution(:away, "a1", "x"))
+  game.give(3, 2)
+  _ = game.apply(:substitution(:away, "x", "y"))
+  (keeper, other): (Player, Player) = if strikes == 2 { ("a1", "x") } else { ("x", "a1") }
+
+  before = game
+  expect game.apply(:pitching_change(:home, keeper)) fails :faces_himself
+  expect game == before
+
+  // He may take another position, but can't get to the mound from there.
+  _ = game.apply(:substitution(:home, "h1", keeper))
+  _ = game.apply(:pitching_change(:home, other))
+  expect game.apply(:pitching_change(:home, keeper)) fails :faces_himself
+  expect game.pitch([:strike]).appearance == charged(:strikeout, keeper, other)
+  expect game.apply(:pitching_change(:home, keeper)) succeeds
+}
+
+test "of the pitchers who left a turn, only the one who keeps its walk can't bat in it" {
+  var game = started()
+  (balls, strikes) = (each(0..4), each(0..3))
+  game.give(balls, strikes)
+  _ = game.apply(:pitching_change(:home, "x"))
+  game.give(3, 2)
+  _ = game.apply(:pitching_change(:home, "y"))
+  was_behind = (balls, strikes) is (2, 0) | (2, 1) | (3, _)
+  (keeper, other): (Player, Player) = if was_behind { ("hp", "x") } else { ("x", "hp") }
+
+  before = game
+  expect game.apply(:substitution(:away, "a1", keeper)) fails :faces_himself
+  expect game == before
+
+  _ = game.apply(:substitution(:away, "a1", other))
+  _ = game.apply(:substitution(:away, "a2", keeper))
+  expect game.pitch([:ball]).appearance == charged(:walk, other, keeper)
+  expect game.pitch([:intentional_walk]).appearance == charged(:walk, keeper, "y")
+}
+
+test "after a runner's third out, those who left the turn may pitch and bat for the other team" {
+  var game = started()
+  _ = game.pitch([:out, :out, :single])
+  game.give(3, 2)
+  _ = game.apply(:substitution(:away, "a4", "x"))
+  _ = game.apply(:pitching_change(:home, "y"))
+  _ = game.apply(:runners(caught_stealing))
+  game.begin(1, :home)
+  _ = game.pitch([:out, :out, :out])
+  game.begin(2, :away)
+  _ = game.apply(:substitution(:away, "x", "hp"))
+  _ = game.apply(:pitching_change(:home, "a4"))
+  expect game.pitch([:strike, :strike, :strike]).appearance == charged(:strikeout, "hp", "a4")
+}

@@ -19,4 +19,5 @@ pub table Impossible  | message: Str {
   wrong_half          | "that isn't the next half-inning"
   needs_pitcher       | "a pitcher line is needed, since the pitcher was taken out of the order"
   count_goes_down     | "the balls and the strikes can't go down during a turn"
+  faces_himself       | "a player can't face himself"
 }

@@ -13,13 +13,13 @@ pub data Turn {
   trail: Trail = Trail.empty(),  // What it has passed through so far.
 }
 
-fn batter_keeps_strikeout(count: Count) -> Bool {
+internal fn batter_keeps_strikeout(count: Count) -> Bool {
   claim result == (count.strikes == 2)
 
   count.strikes == 2
 }
 
-fn pitcher_keeps_walk(count: Count) -> Bool {
+internal fn pitcher_keeps_walk(count: Count) -> Bool {
   // These are the counts that the official scoring rules list.
   claim result == ((count.balls, count.strikes) is (2, 0) | (2, 1) | (3, 0) | (3, 1) | (3, 2))
 
