@@ -462,3 +462,71 @@ test "a batter who has left may enter for the other team, and pitch once his tur
       """
   })
 }
+
+const checked_innings = "top 1 / batter abe / home_run / out / out / out / bottom 1 / out / out"
+  + " / out / top 2 / batter eli pitcher vic # from the sheet / double"
+
+fn wrong_batter(line_number: Int, batter: Str) -> CommandResult {
+  failure(1, "g1.game:{line_number}: someone else is at bat: {batter}")
+}
+
+test "a batter line catches a turn that was left out" with scenarios {
+  with_tool(() => {
+    expect printed_rows("eli", checked_innings)
+      == ["0-0 ...: 1, 1 PA, 1 H, 1 2B", "Total: 1, 1 PA, 1 H, 1 2B"]
+    expect run_game("eli", checked_innings.replace("home_run / ", "")) == wrong_batter(14, "dan")
+  })
+}
+
+test "batter lines that are right change no table" with scenarios {
+  arguments = "{each("abe", "eli", "vic")} --by {each(Grouping.all).name}{each("", " --through")}"
+  unchecked = "top 1 / home_run / out / out / out / bottom 1 / out / out / out / top 2 / double"
+  with_tool(() => {
+    expect printed(arguments, checked_innings) == printed(arguments, unchecked)
+  })
+}
+
+test "a wrong batter line is reported with the man who is there, or the batter if both are wrong"
+    with scenarios {
+  with_tool(() => {
+    expect run_game("abe", "top 1 / strike / strike / strike / out / batter ben")
+      == wrong_batter(9, "cal")
+    expect run_game("abe", "top 1 / pitcher away zed / batter abe pitcher zed")
+      == failure(1, "g1.game:6: someone else is pitching: vic")
+    expect run_game("abe", "top 1 / strike / strike / sub away abe wes / batter abe pitcher zed")
+      == wrong_batter(8, "wes")
+  })
+}
+
+test "a batter line is refused if it's malformed, or between half-innings" with scenarios {
+  with_tool(() => {
+    for line in ["batter", "batter abe vic", "batter abe pitcher"] {
+      expect run_game("abe", "top 1 / {line}")
+        == failure(1, "g1.game:5: expected: batter NAME [pitcher NAME]")
+    }
+
+    expect run_game("abe", "top 1 / out / out / out / batter kit")
+      == failure(1, "g1.game:8: no half-inning is under way")
+  })
+}
+
+test "while a pitcher line is needed, a batter line can name only the batter" with scenarios {
+  with_tool(() => {
+    expect run_game("abe", "sub home vic wes / top 1 / batter abe pitcher vic", "vic") == failure(
+      1,
+      "g1.game:6: a pitcher line is needed, since the pitcher was taken out of the order",
+    )
+
+    events =
+      "sub home vic wes / top 1 / batter abe / pitcher home zed / batter abe pitcher zed / single"
+    expect run_game("zed --by count", events, "vic") == CommandResult {
+      stdout: """
+        As a pitcher
+        Count  Pitches  PA  AB  H  2B  3B  HR  BB  HBP  SO    AVG    OBP    SLG
+        0-0          1   1   1  1   0   0   0   0    0   0  1.000  1.000  1.000
+        Total        1   1   1  1   0   0   0   0    0   0  1.000  1.000  1.000
+
+        """,
+    }
+  })
+}
