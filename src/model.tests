@@ -39,7 +39,12 @@ type Scorekeeper {
   overlaps: Set<Text> = Set(),
   // The file's size at each point where a call or a count had to wait for a pitcher line.
   held_up_at: List<Int> = [],
+  sightings: List<Sighting> = [],
 }
+
+// Who was there when the file had this size. Between halves there's no batter, and while a pitcher
+// line is owed there's no pitcher.
+type Sighting { size: Int, batter: Text?, pitcher: Text? }
 
 // The batter starts from 0, and home is 4. `unwritten` is where he ends up if the file gives no
 // move.
@@ -75,6 +80,7 @@ fn Scorekeeper.begin_next_game(edit self) {
     substitutes: @substitutes,
     overlaps: @overlaps,
     held_up_at: @held_up_at,
+    sightings: @sightings,
   }
 
   @write_lineups()
@@ -91,6 +97,16 @@ fn Scorekeeper.begin_half(edit self, has_automatic_runner: Bool) {
 fn Scorekeeper.batting(self) -> Int { @halves % 2 }
 
 fn Scorekeeper.slot(self) -> Int { @turns_taken[@batting()] % 9 }
+
+fn Scorekeeper.end_line(edit self) {
+  @file += "\n"
+  fielding = 1 - @batting()
+  @sightings.push(Sighting {
+    size: @file.size,
+    batter: if @is_half_under_way { @orders[@batting()][@slot()] } else { none },
+    pitcher: if @owes_pitcher_line[fielding] { none } else { @pitchers[fielding] },
+  })
+}
 
 fn Scorekeeper.note(edit self, what: Str) {
   batter = @orders[@batting()][@slot()]
@@ -215,7 +231,7 @@ fn Scorekeeper.wait_for_pitcher(edit self, edit rng: random.Rng) {
   if @owes_pitcher_line[fielding] {
     @held_up_at.push(@file.size)
     @name_pitcher(edit rng, fielding)
-    @file += "\n"
+    @end_line()
   }
 }
 
@@ -335,7 +351,6 @@ fn Scorekeeper.take_step(edit self, edit rng: random.Rng, misses_pitches: Bool) 
     else => @play(edit rng, pick(edit rng, ["ball", "ball", "ball", "strike", "foul"]))
   }
 
-  @file += "\n"
   if @outs == 3 {
     @halves += 1
     @outs = 0
@@ -344,6 +359,7 @@ fn Scorekeeper.take_step(edit self, edit rng: random.Rng, misses_pitches: Bool) 
     @is_half_under_way = false
   }
 
+  @end_line()
   if rng.below(300) == 0 { @begin_next_game() }
 }
 
@@ -445,6 +461,79 @@ test "any call or count in place of a pitcher line that's owed is refused on its
       }
     }
   }
+}
+
+// Returns the whole file, with each form of the batter line wherever it can go.
+fn Scorekeeper.checked_file(self) -> Text {
+  var file = "", copied = 0
+  for sighting in @sightings {
+    batter = sighting.batter else continue
+    file += "{@file[copied..sighting.size]}batter {batter}\n"
+    if sighting.pitcher is some(pitcher) { file += "batter {batter} pitcher {pitcher}\n" }
+    copied = sighting.size
+  }
+
+  "{file}{@file[copied..]}end\n"
+}
+
+fn archive_of(file: Str) -> Archive {
+  var archive = Archive()
+  archive.add_file(file)
+  archive
+}
+
+test "naming the players who are there, at any point in a turn, changes no figure" {
+  keeper = scored(10 * each(0..seed_count / 10))
+  expect archive_of(keeper.checked_file()) == archive_of(keeper.file + "end\n")
+}
+
+test "naming anyone else is refused on that line, with the reason" {
+  keeper = scored(30 * each(0..seed_count / 30))
+  for index in 1..keeper.sightings.size by 13 {
+    now = keeper.sightings[index]
+    written = keeper.file[..now.size]
+
+    // The likeliest wrong names are those that were right a line ago.
+    earlier = keeper.sightings[index - 1]
+    pitcher = earlier.pitcher else "nobody"
+    for batter in [earlier.batter else "nobody", now.batter else "nobody", "nobody"] {
+      reason: Text = match (now.batter, now.pitcher) {
+        (none, _) => "no half-inning is under way"
+        (some(there), _) if there != batter => "someone else is at bat: {there}"
+        (_, none) => "a pitcher line is needed, since the pitcher was taken out of the order"
+        (_, some(there)) if there != pitcher => "someone else is pitching: {there}"
+        else => continue
+      }
+
+      expect refusal("{written}batter {batter} pitcher {pitcher}\nend\n")
+        == "{written.count("\n") + 1}: {reason}"
+    }
+  }
+}
+
+fn refusal(file: Str) -> Text? {
+  _ = archive_of(file) catch bad { return "{bad.line_number}: {bad.problem.message()}" }
+  none
+}
+
+test "where the players are named, a line that's left out gives nobody another man's pitches" {
+  keeper = scored(60 * each(0..seed_count / 60))
+  file = keeper.checked_file()
+  whole = archive_of(file)
+  lines = file.lines()
+  for index in 0..lines.size by 11 {
+    if lines[index].starts_with("batter") { continue }
+    slipped = archive_of((lines[..index] + lines[index + 1..]).join("\n")) catch _ { continue }
+    for player in keeper.players() {
+      for role in Role.all {
+        expect pitches(slipped, role, player) <= pitches(whole, role, player)
+      }
+    }
+  }
+}
+
+fn pitches(archive: Archive, role: Role, player: Str) -> Int {
+  archive.splits.breakdown(role, player)?.total.count(:pitch) else 0
 }
 
 // Without this, a change to the scorekeeper's odds could leave a case out unnoticed.
