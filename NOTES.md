@@ -19,6 +19,7 @@ None.
 13. Within a turn, neither the balls nor the strikes ever go down.
 14. With `--through`, a turn's result counts exactly once in every count at which the file shows that it stood.
 15. Nobody is both the batter and the pitcher of one pitch or one result.
+16. A `batter` line is accepted only if it names the players who are there, and it never changes a figure.
 
 ## Other rules
 - When several players leave one turn, the first who qualifies is charged, whatever the count did afterward.
@@ -27,6 +28,7 @@ None.
 - Each pitch stays with the batter who saw it and the pitcher who threw it, even when the result goes to someone else.
 - A turn passes through the count and bases just before each of its calls, whether or not the call is a pitch, and just before each `count` line that changes the count. It passes through nothing else. So `ball`, `count 2-1`, `count 3-2`, `out` passes through only 0-0, 1-0, 2-1 and 3-2.
 - A `count` line that gives the count that already stands is still refused between half-innings, and while the team in the field needs a `pitcher` line.
+- While the team in the field needs a `pitcher` line, a `batter` line with the wrong batter is refused for that, even if it also names a pitcher.
 - A substitution doesn't restart what a turn has passed through, and `--through` doesn't change who is credited. So a player can have figures in rows from before he came in, or after he left.
 - A batter who starts fresh has passed through nothing. His unfinished turn's pitches stay in its rows.
 - A row with no pitch and no result is left out of every table.

@@ -70,6 +70,7 @@ Otherwise names match byte for byte, and there's no roster to check them against
 | `away B1 … B9 pitcher P`, `home …` | The batting order and the pitcher, who may be in the order too. |
 | `top 1`, `bottom 1` | Starts a half-inning. `top 10 runner` starts it with a runner on second. |
 | `CALL MOVE…` | A pitch or an umpire's award, and any moves on it. |
+| `batter B`, `batter B pitcher P` | An optional check of who is at bat now, and who is pitching to him. |
 | `count BALLS-STRIKES` | The count now stands here, as in `count 3-1`, after pitches that weren't written down. |
 | `runners MOVE…` | Moves between pitches, as on a pickoff or a balk. |
 | `sub away\|home LEAVING ENTERING` | A pinch hitter, pinch runner or fielder takes a place in the order. |
@@ -80,7 +81,7 @@ Otherwise names match byte for byte, and there's no roster to check them against
 - **Calls that end the turn** are `single`, `double`, `triple`, `home_run`, `out`, `error`, `fielders_choice`, `sacrifice_bunt`, `sacrifice_fly`, `hit_by_pitch`, `interference` (the catcher's) and `intentional_walk`.
 - **A move** names a runner by where he was (`B` for the batter, `1`, `2` or `3`), and then where he ends up (`-1`, `-2`, `-3`, `-H`, or `x` for out). `single 2-H 1-3` scores a run, `out 1x` is a double play, and `strike B-1` is an uncaught third strike.
 - **Without a move,** the batter goes where the result puts him, everyone scores on a home run, and forced runners move up on a walk, a hit batter or interference. Other runners stay.
-- **After a `sub` takes the current pitcher out of the order,** his team needs a `pitcher` line before its next call in the field. Until then every such call is refused, and so is a `count` line, though other lines are taken and the game may end. The line may name the same man, as for a two-way player who pitches on. If the `pitcher` line came before the `sub`, nothing more is needed.
+- **After a `sub` takes the current pitcher out of the order,** his team needs a `pitcher` line before its next call in the field. Until then every such call is refused, and so is a `count` line or a `batter` line that names a pitcher, though other lines are taken and the game may end. The line may name the same man, as for a two-way player who pitches on. If the `pitcher` line came before the `sub`, nothing more is needed.
 - **A player who has left may enter for the other team,** as in a suspended game, but he can't face himself. So a `pitcher` line for the team in the field can't name the departed batter who'd be charged with this turn's strikeout, and a `sub` can't replace the man at bat with the departed pitcher who'd be charged with its walk.
 
 ### Missed pitches
@@ -92,21 +93,30 @@ If you looked away, or a scoresheet gives only the count that a turn ended on, w
 - It may give the count that already stands, and then it changes nothing.
 - It's refused if it would lower the balls or the strikes, between half-innings, and while the team in the field needs a `pitcher` line.
 
+### Naming the players
+
+Write `batter eli`, or `batter eli pitcher vic`, to check that the earlier lines have put the right players there. After a change, name the replacement, whoever may be charged with the result. The line may come at any point in a turn, and more than once.
+
+- If it's right, it changes nothing.
+- If a name is wrong, it's refused, and the reason names the man whom the earlier lines put there, as in `someone else is at bat: dan`. If both are wrong, it names the batter.
+- It's refused between half-innings. While the team in the field needs a `pitcher` line, only the short form is taken.
+
 ### How far the scorer is trusted
 
 A line is refused if it can't follow the lines before it. Beyond that, the file is taken at its word:
 
+- **Without a [`batter` line](#naming-the-players), a slip that gives turns to the wrong man can go unnoticed.** One line too many or too few can shift every later turn of that team to another batter, and `pitcher away` for `pitcher home` leaves the old pitcher charged.
 - A hit, a sacrifice or interference counts as written, even where the official rules would take it away because a runner is out. `home_run 1x` with two outs is a home run.
 - An automatic runner may start any inning, even the first.
 - The score isn't kept, so a game isn't checked for ending too early or too late.
 - A file that was emptied, or cut short between games, is accepted.
-- A forgotten `pitcher` line is noticed only if a `sub` took the pitcher out of the order. So it never is for a pitcher who doesn't bat.
+- A forgotten `pitcher` line is noticed only if a `sub` took the pitcher out of the order, or if a later `batter` line names the new pitcher.
 
 ## The library
 
 To use it in your own project, run `stet add DIR club/splits` there, where DIR is this folder and `club` is any scope that you like. [splits.stet](splits.stet) lists the types.
 
-`Game.apply` takes one event and returns who is credited with it, or fails with an `Impossible`. The event `:count(Count { balls: 3, strikes: 1 })` does what a `count` line does, and gives no credit. `Splits.add` or `Splits.add_all` adds up those credits. To do both for a file's contents, call `Archive.add_file` and read `Archive.splits`. A file counts whole or not at all, so one that's refused can be mended and added again.
+`Game.apply` takes one event and returns who is credited with it, or fails with an `Impossible`. `Splits.add` or `Splits.add_all` adds up those credits. To do both for a file's contents, call `Archive.add_file` and read `Archive.splits`. A file counts whole or not at all, so one that's refused can be mended and added again.
 
 ```stet
 import club/splits { Event, Game, Half, Lineup, Splits }
@@ -135,6 +145,8 @@ fn main() {
 }
 ```
 
+The event `:count(Count { balls: 3, strikes: 1 })` does what a `count` line does, and `:at_bat("eli", none)` or `:at_bat("eli", "vic")` what a `batter` line does. They give no credit. A wrong name fails with `:wrong_batter` or `:wrong_pitcher`, which holds the player who is there. An `Impossible`'s `message` is a fixed text, and its `full_message()` adds that name.
+
 A breakdown gives any row that the command prints: `breakdown.within(row)` is its line, and `breakdown.through(row)` is its line with `--through`. A `Row` is a situation, a count, bases or a group, as in `breakdown.through(:group(:scoring_position))`. `Grouping.count.rows()` lists a table's rows in order, and `Line.is_empty` says which of them the command would leave out.
 
 Each credit carries what its turn had passed through before it, so credits can be added in any order. If you build a `Credit` yourself and leave out `earlier`, it has passed through only its own situation.
@@ -147,6 +159,7 @@ The proofs cover every call that returns or fails. They don't rule out a panic. 
 - Lineups and events are accepted exactly when the rules here and in [NOTES.md](NOTES.md) allow them, and a refused event leaves the game as it was. Nobody plays for both teams at once, or comes back for a team that he has left.
 - Once a player is taken out of the order, he is charged with no pitch as a pitcher until a pitching change names him.
 - A completed turn gives one result to one batter and one pitcher, in the situation before its last pitch. Each call but an automatic one or an intentional walk gives a pitch to the batter who saw it and the pitcher who threw it.
+- A check of who is at bat, or of who is pitching to him, passes only if it names the players who are there. It credits nobody, and leaves the game as it was.
 - Giving the count sets it, credits no pitch and no result, and leaves the runners, the outs and the players as they were. Giving the count that already stands changes nothing. Within a turn, neither the balls nor the strikes ever go down.
 - A turn passes through the situation just before each of its calls. When it's given a different count, it also passes through the count that it leaves, with the bases at that moment. It passes through nothing else, and substitutions and runners' moves don't change that.
 - Each credit carries all that its turn has passed through so far, which includes 0-0 and every other count at which it has stood. After a completed turn, the next one starts fresh.
@@ -173,12 +186,12 @@ The proofs cover every call that returns or fails. They don't rule out a panic. 
 ## What's only tested
 
 - Parsing a line, which includes finding its comment, refusing other line breaks and invisible characters, and dropping a byte-order mark or the last line's ending.
-- Which reason and which line number are given for a refusal.
+- Which reason and which line number are given for a refusal, and which player the reason names.
 - H and the rates.
 - Building the table: that it has every row but the empty ones, the titles, which figure goes in which cell, and the order and layout.
 - That the command reads every file and shows the player and the grouping that were asked for, with or without `--through`, and its exit codes.
 
-The tests also compare random games, with and without `count` lines, with an independent scorekeeper, on every row of every table, and check that each way of ending a turn there meets both a departed batter and a departed pitcher. A script runs a season of 2,430 games, the same season with only each turn's last count, and a turn of a million fouls through the built command, and another calls the library from a new project.
+The tests also compare random games, with and without `count` lines, with an independent scorekeeper, on every row of every table, and check that each way of ending a turn there meets both a departed batter and a departed pitcher. They add right and wrong `batter` lines to some of those games, and leave other lines out. A script runs a season of 2,430 games, the same season with only each turn's last count, and a turn of a million fouls through the built command, and another calls the library from a new project.
 
 ## What's checked at run time
 

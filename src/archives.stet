@@ -18,11 +18,11 @@ pub table Misplaced | message: Str {
 
 pub type Problem = malformed(Malformed) | misplaced(Misplaced) | impossible(Impossible)
 
-pub fn Problem.message(self) -> Str {
+pub fn Problem.message(self) -> Text {
   match self {
     :malformed(reason) => reason.message
     :misplaced(reason) => reason.message
-    :impossible(reason) => reason.message
+    :impossible(reason) => reason.full_message()
   }
 }
 

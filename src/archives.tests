@@ -325,9 +325,8 @@ test "single events and whole files pass through the same rows, and a refused fi
     == ["0-0: 9 3", "0-1: 5 1", "0-2: 4 1", "1-0: 1 1", "1-2: 1 1"]
 }
 
-test "a caller who replays single events can give the count, and can't lower it" {
-  var replay = Splits()
-  var game = Game(
+fn abe_against_vic() -> Game {
+  Game(
     Lineup {
       order: ["abe", "ben", "cal", "dan", "eli", "fox", "gus", "hal", "ian"],
       pitcher: "jon",
@@ -337,6 +336,11 @@ test "a caller who replays single events can give the count, and can't lower it"
       pitcher: "vic",
     },
   )
+}
+
+test "a caller who replays single events can give the count, and can't lower it" {
+  var replay = Splits()
+  var game = abe_against_vic()
   two_and_two = Count { balls: 2, strikes: 2 }
   _ = game.apply(:half_inning(Half { inning: 1, batting: :away }, false))
   replay.add(game.apply(:play(:ball, [])) else panic("a play gives a credit"))
@@ -351,4 +355,25 @@ test "a caller who replays single events can give the count, and can't lower it"
   })
 
   expect figures == [(Count {}, 1, 0, 0), (two_and_two, 1, 1, 1)]
+}
+
+test "a caller who replays single events can check who is there, and nobody faces himself" {
+  var replay = Splits(), game = abe_against_vic()
+  _ = game.apply(:half_inning(Half { inning: 1, batting: :away }, false))
+  for _ in 0..2 {
+    replay.add(game.apply(:play(:strike, [])) else panic("a play gives a credit"))
+  }
+
+  _ = game.apply(:substitution(:away, "abe", "wes"))
+  expect game.apply(:at_bat("abe", none)) fails :wrong_batter("wes")
+  expect game.apply(:at_bat("wes", "zed")) fails :wrong_pitcher("vic")
+  expect game.apply(:at_bat("wes", "vic")) is none
+  expect game.apply(:pitching_change(:home, "abe")) fails :faces_himself
+  replay.add(game.apply(:play(:strike, [])) else panic("a play gives a credit"))
+
+  (role, player, pitches, strikeouts): (Role, Player, Int, Int) =
+    each((:batter, "abe", 2, 1), (:batter, "wes", 1, 0), (:pitcher, "vic", 3, 1))
+  total = (replay.breakdown(role, player) else panic("he has statistics")).total
+  expect total.count(:pitch) == pitches
+  expect total.plate_appearances() == strikeouts and total.count(:result(:strikeout)) == strikeouts
 }

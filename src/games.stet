@@ -21,6 +21,7 @@ pub type Event =
   | substitution(side: Side, leaving: Player, entering: Player)
   | pitching_change(side: Side, entering: Player)
   | count(count: Count)  // Where the count now stands, after pitches that weren't written down.
+  | at_bat(batter: Player, pitcher: Player?)  // A check of who is there now.
 
 pub data Appearance { outcome: Outcome, charged: Matchup }
 
@@ -192,6 +193,14 @@ pub fn Game.apply(edit self, event: Event) -> Credit? fails Impossible {
       and (count != old @turn.count or @turn == old @turn)
   }
 
+  // A check passes only for the players who are there, and credits nobody and changes nothing.
+  claim if succeeds and event is :at_bat(batter, pitcher) {
+    result is none
+      and identical(self, old self)
+      and batter == @matchup().batter
+      and (pitcher is none or pitcher == @matchup().pitcher)
+  }
+
   // The teams never change sides while a turn goes on.
   claim if @field is not none { @half == old @half }
 
@@ -214,6 +223,7 @@ pub fn Game.apply(edit self, event: Event) -> Credit? fails Impossible {
     :substitution(side, leaving, entering) => @substitute(side, leaving, entering)
     :pitching_change(side, entering) => @change_pitcher(side, entering)
     :count(count) => @skip_to(count)
+    :at_bat(batter, pitcher) => @check_players(batter, pitcher)
   }
 
   none
@@ -239,6 +249,10 @@ spec fn is_possible(game: Game, event: Event) -> Bool {
       and not (if game.half.batting == :away { game.home } else { game.away }).needs_pitcher
       and count.balls >= game.turn.count.balls
       and count.strikes >= game.turn.count.strikes
+    :at_bat(batter, none) => game.field is not none and batter == game.matchup().batter
+    :at_bat(batter, some(pitcher)) => game.field is not none
+      and not (if game.half.batting == :away { game.home } else { game.away }).needs_pitcher
+      and game.matchup() == Matchup { batter, pitcher }
   }
 }
 
@@ -306,7 +320,7 @@ spec fn is_right_field(before: Field?, count: Count, event: Event, after: Field?
     :play(call, moves) =>
       before is some(field) and field.leads_to(outcome_of(count, call), moves, after)
     :runners(moves) => before is some(field) and field.leads_to(none, moves, after)
-    :substitution(_, _, _) | :pitching_change(_, _) | :count(_) => after == before
+    :substitution(_, _, _) | :pitching_change(_, _) | :count(_) | :at_bat(_, _) => after == before
   }
 }
 
@@ -416,6 +430,16 @@ fn Game.skip_to(edit self, count: Count) {
   }
 
   @turn.count = count
+}
+
+fn Game.check_players(self, batter: Player, pitcher: Player?) {
+  _ = @field_in_play()
+  actual = @matchup()
+  if batter != actual.batter { fail Impossible.wrong_batter(actual.batter) }
+  if pitcher is some(named) {
+    _ = @field_for_pitch()
+    if named != actual.pitcher { fail Impossible.wrong_pitcher(actual.pitcher) }
+  }
 }
 
 // Takes the field as a play left it, which is none after the third out. An unfinished turn is then

@@ -9,7 +9,7 @@ pub type Entry = game(id: Text) | lineup(Side, Lineup) | event(Event) | end
 pub table Malformed | message: Str {
   not_utf8          | "the line isn't UTF-8"
   line_break        | "lines have to end in LF or CR LF, and this one has another kind of line break"
-  unknown_word      | "expected a call such as ball, or game, away, home, top, bottom, count, runners, sub, pitcher or end"
+  unknown_word      | "expected a call such as ball, or game, away, home, top, bottom, batter, count, runners, sub, pitcher or end"
   game              | "expected: game ID"
   lineup            | "expected: away|home, nine batters, and then pitcher NAME"
   half_inning       | "expected: top|bottom INNING [runner]"
@@ -20,6 +20,7 @@ pub table Malformed | message: Str {
   attached_hash     | "to start a comment with #, put a space before it"
   invisible         | "the line has an invisible character, such as a no-break space"
   count             | "expected: count BALLS-STRIKES, with 0 to 3 balls and 0 to 2 strikes"
+  at_bat            | "expected: batter NAME [pitcher NAME]"
 }
 
 // An editor may start a new line at any of these. A comment or a name would swallow what follows.
@@ -68,6 +69,7 @@ fn parse_event(keyword: Str, operands: [Str]) -> Event {
   match keyword {
     "top" => parse_half(:away, operands) else fail Malformed.half_inning
     "bottom" => parse_half(:home, operands) else fail Malformed.half_inning
+    "batter" => parse_at_bat(operands) else fail Malformed.at_bat
     "count" => :count(parse_count(operands) else fail Malformed.count)
     "runners" if operands.is_empty() => fail Malformed.move
     "runners" => :runners(parse_moves(operands))
@@ -87,6 +89,14 @@ fn parse_half(batting: Side, words: [Str]) -> Event? {
   has_runner = words[1..] is ["runner"]
   if words.size > 1 and not has_runner { return none }
   :half_inning(Half { inning, batting }, has_runner)
+}
+
+fn parse_at_bat(words: [Str]) -> Event? {
+  match words {
+    [batter] => :at_bat(batter, none)
+    [batter, "pitcher", pitcher] => :at_bat(batter, pitcher)
+    else => none
+  }
 }
 
 fn parse_count(words: [Str]) -> Count? {

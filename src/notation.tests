@@ -16,6 +16,9 @@ test "each kind of line is read" {
     == :event(:half_inning(Half { inning: 10, batting: :home }, true))
   expect parse_line("sub away a b") == :event(:substitution(:away, "a", "b"))
   expect parse_line("pitcher home p") == :event(:pitching_change(:home, "p"))
+  expect parse_line("batter b") == :event(:at_bat("b", none))
+  expect parse_line("batter b pitcher p") == :event(:at_bat("b", "p"))
+  expect parse_line("batter pitcher") == :event(:at_bat("pitcher", none))
   expect parse_line("runners 1x") == :event(:runners([Move { runner: :first, fate: :out }]))
 }
 
@@ -66,6 +69,7 @@ test "a malformed line says what was expected" {
   expect parse_line(each("runners", "ball 1", "ball 4-H", "ball 1-2x", "ball é")) fails :move
   expect parse_line(each("sub away a", "sub us a b")) fails :substitution
   expect parse_line(each("pitcher p", "pitcher us p")) fails :pitching_change
+  expect parse_line(each("batter pitcher p", "batter b v p", "batter b pitcher p q")) fails :at_bat
   expect parse_line("end now") fails :end
 }
 
@@ -100,6 +104,7 @@ const sample_lines: List<Text> = [
   " single\t2-H 1-3 ",
   "runners 1x",
   "count 3-1",
+  "batter b pitcher p",
   "sub away a b",
   "pitcher home p",
   "end",
