@@ -191,7 +191,7 @@ The proofs cover every call that returns or fails. They don't rule out a panic. 
 - Building the table: that it has every row but the empty ones, the titles, which figure goes in which cell, and the order and layout.
 - That the command reads every file and shows the player and the grouping that were asked for, with or without `--through`, and its exit codes.
 
-The tests also compare random games, with and without `count` lines, with an independent scorekeeper, on every row of every table, and check that each way of ending a turn there meets both a departed batter and a departed pitcher. They add right and wrong `batter` lines to some of those games, and leave other lines out. A script runs a season of 2,430 games, the same season with only each turn's last count, and a turn of a million fouls through the built command, and another calls the library from a new project.
+The tests also compare random games, with and without `count` lines, with an independent scorekeeper, on every row of every table, and check that each way of ending a turn there meets both a departed batter and a departed pitcher. They add right and wrong `batter` lines to some of those games, and leave other lines out. A script runs a season of 2,430 games, the same season with only each turn's last count and with the players named at every pitch, a turn of a million fouls and one of 800,000 changes through the built command. Another calls the library from a new project.
 
 ## What's checked at run time
 

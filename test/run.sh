@@ -68,6 +68,27 @@ Count  Pitches     PA     AB  H  2B  3B  HR  BB  HBP     SO   AVG   OBP   SLG
 Total    65610  65610  65610  0   0   0   0   0    0  65610  .000  .000  .000
 END
 
+# Naming both players before every pitch changes nothing.
+awk '/^(top|bottom)/ { team = /^top/ ? "a" : "h"; other = /^top/ ? "h" : "a" }
+  $0 == "strike" { print "batter " team int((seen[team]++) / 3) % 9 + 1 " pitcher " other "p" }
+  { print }' season > named
+"$PROGRAM" hp season --through > out
+"$PROGRAM" hp named --through | diff out -
+
+# However many players leave a turn, the one who keeps its strikeout can't pitch in it.
+{
+  head -n 4 season
+  awk 'BEGIN {
+    print "sub away a1 b0"
+    for (n = 1; n <= 400000; n++) print "sub away b" n - 1 " b" n "\npitcher home b" n - 1
+  }'
+  printf '%s\n' 'count 0-2' 'sub away b400000 last' 'pitcher home b400000' end
+} > changes
+code=0
+"$PROGRAM" hp changes > out 2> err || code=$?
+test "$code" = 1
+echo "splits: changes:800008: a player can't face himself" | diff - err
+
 # A fourth out in the last game is refused, and nothing is printed.
 sed '$s/end/out/' season > damaged
 code=0
