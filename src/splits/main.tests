@@ -3,12 +3,74 @@ import server/scenarios { CommandResult, run_command, write_file }
 
 const short_game: [u8] = embed "../../examples/short.game"
 
+const neither_pitcher_bats = """
+  away abe ben cal dan eli fox gus hal ian pitcher jon
+  home kit lee max ned oli pat ray sam tom pitcher vic
+  """
+
+const home_pitcher_bats = neither_pitcher_bats.replace("tom", "vic")
+const both_pitchers_bat = home_pitcher_bats.replace("abe", "jon")
+
+const steal_at_one_and_one =
+  "top 1 / single / ball / strike / strike 1-2 / ball / ball / single 2-H"
+
+const checked_innings = "top 1 / batter abe / home_run / out / out / out / bottom 1 / out / out"
+  + " / out / top 2 / batter eli pitcher vic # from the sheet / double"
+
 fn with_tool(scene: fn()) {
   scenarios.run(main, autostart: false, files: [("short.game", short_game)], scene)
 }
 
 fn failure(exit_code: u8, message: Str) -> CommandResult {
   CommandResult { exit_code, stderr: "splits: {message}\n" }
+}
+
+// What `run_game` gives when a line of its game is refused.
+fn refused(line_number: Int, reason: Str) -> CommandResult {
+  failure(1, "g1.game:{line_number}: {reason}")
+}
+
+fn wrong_batter(line_number: Int, batter: Str) -> CommandResult {
+  refused(line_number, "someone else is at bat: {batter}")
+}
+
+fn needs_pitcher(line_number: Int) -> CommandResult {
+  reason = "a pitcher line is needed, since the pitcher was taken out of the order"
+  refused(line_number, reason)
+}
+
+// Runs the command on one game, whose events are separated by slashes and begin on line 4.
+fn run_game(arguments: Str, events: Str, lineups: Str = neither_pitcher_bats) -> CommandResult {
+  write_file("g1.game", "game g1\n{lineups}\n{events.replace(" / ", "\n")}\nend")
+  run_command("{arguments} g1.game")
+}
+
+fn printed(arguments: Str, events: Str, lineups: Str = neither_pitcher_bats) -> Text {
+  outcome = run_game(arguments, events, lineups)
+  expect outcome.exit_code == 0 and outcome.stderr == ""
+  outcome.stdout
+}
+
+// Returns the rows that are printed, each as its label, its pitches and any other counts that
+// aren't 0, as in "0-1: 5, 1 PA, 1 H". AB is left out.
+fn printed_rows(arguments: Str, events: Str, lineups: Str = neither_pitcher_bats) -> List<Text> {
+  lines = printed(arguments, events, lineups).lines()
+  titles = lines[1].words().list()
+  lines[2..].map(line => {
+    words = line.words().list()
+    label_size = words.size - titles.size + 1
+    var summary = "{words[..label_size].join(" ")}: {words[label_size]}"
+    for column in 2..titles.size - 3 {
+      figure = words[label_size + column - 1]
+      if figure != "0" and titles[column] != "AB" { summary += ", {figure} {titles[column]}" }
+    }
+
+    summary
+  })
+}
+
+fn through(arguments: Str, events: Str) -> List<Text> {
+  printed_rows("{arguments} --through", events)
 }
 
 test "a breakdown by situation, by count and by bases" with scenarios {
@@ -118,52 +180,10 @@ test "a bad line in a later file is reported with its reason, and nothing is pri
 test "a forgotten pitcher line is reported, and nothing is printed" with scenarios {
   call: Str = each("home_run", "intentional_walk")
   with_tool(() => {
-    write_file(
-      "forgot.game",
-      """
-        game g1
-        away jon ben cal dan eli fox gus hal ian pitcher jon
-        home kit lee max ned oli pat ray sam vic pitcher vic
-        top 1
-        sub away jon wes
-        out
-        out
-        out
-        bottom 1
-        {call}
-        end
-        """,
-    )
-    expect run_command("jon forgot.game") == failure(
-      1,
-      "forgot.game:10: a pitcher line is needed, since the pitcher was taken out of the order",
-    )
+    events = "top 1 / sub away jon wes / out / out / out / bottom 1 / {call}"
+    expect run_game("jon", events, both_pitchers_bat) == needs_pitcher(10)
   })
 }
-
-// Runs the command on one game, whose events are separated by slashes and begin on line 4.
-fn run_game(arguments: Str, events: Str, last_home_batter: Str = "tom") -> CommandResult {
-  write_file(
-    "g1.game",
-    """
-      game g1
-      away abe ben cal dan eli fox gus hal ian pitcher jon
-      home kit lee max ned oli pat ray sam {last_home_batter} pitcher vic
-      {events.replace(" / ", "\n")}
-      end
-      """,
-  )
-  run_command("{arguments} g1.game")
-}
-
-fn printed(arguments: Str, events: Str) -> Text {
-  outcome = run_game(arguments, events)
-  expect outcome.exit_code == 0 and outcome.stderr == ""
-  outcome.stdout
-}
-
-const steal_at_one_and_one =
-  "top 1 / single / ball / strike / strike 1-2 / ball / ball / single 2-H"
 
 test "a breakdown by group leaves out the empty rows, and counts everything once in Total"
     with scenarios {
@@ -199,28 +219,6 @@ test "a result counts in each row that its turn passed through, and a pitch in t
     expect printed("abe --by count --through", events) == "As a batter (passed through)\n{rows}"
     expect printed("--through vic --by count", events) == "As a pitcher (passed through)\n{rows}"
   })
-}
-
-// Returns the rows that are printed, each as its label, its pitches and any other counts that
-// aren't 0, as in "0-1: 5, 1 PA, 1 H". AB is left out.
-fn printed_rows(arguments: Str, events: Str) -> List<Text> {
-  lines = printed(arguments, events).lines()
-  titles = lines[1].words().list()
-  lines[2..].map(line => {
-    words = line.words().list()
-    label_size = words.size - titles.size + 1
-    var summary = "{words[..label_size].join(" ")}: {words[label_size]}"
-    for column in 2..titles.size - 3 {
-      figure = words[label_size + column - 1]
-      if figure != "0" and titles[column] != "AB" { summary += ", {figure} {titles[column]}" }
-    }
-
-    summary
-  })
-}
-
-fn through(arguments: Str, events: Str) -> List<Text> {
-  printed_rows("{arguments} --through", events)
 }
 
 test "a turn that meets a row in two situations counts there once" with scenarios {
@@ -383,22 +381,17 @@ test "giving the count that already stands changes no table" with scenarios {
 test "a bad count line is reported with its reason, and nothing is printed" with scenarios {
   with_tool(() => {
     for line in ["count", "count 4-0", "count 0-3", "count 2 1", "count 02-1", "count 2-1 1-2"] {
-      expect run_game("abe", "top 1 / {line}") == failure(
-        1,
-        "g1.game:5: expected: count BALLS-STRIKES, with 0 to 3 balls and 0 to 2 strikes",
-      )
+      expect run_game("abe", "top 1 / {line}")
+        == refused(5, "expected: count BALLS-STRIKES, with 0 to 3 balls and 0 to 2 strikes")
     }
 
     goes_down = "the balls and the strikes can't go down during a turn"
-    expect run_game("abe", "top 1 / ball / ball / count 1-2")
-      == failure(1, "g1.game:7: {goes_down}")
-    expect run_game("abe", "top 1 / foul / count 3-0") == failure(1, "g1.game:6: {goes_down}")
+    expect run_game("abe", "top 1 / ball / ball / count 1-2") == refused(7, goes_down)
+    expect run_game("abe", "top 1 / foul / count 3-0") == refused(6, goes_down)
     expect run_game("abe", "top 1 / out / out / out / count 1-0")
-      == failure(1, "g1.game:8: no half-inning is under way")
-    expect run_game("abe", "sub home vic wes / top 1 / count 1-0", "vic") == failure(
-      1,
-      "g1.game:6: a pitcher line is needed, since the pitcher was taken out of the order",
-    )
+      == refused(8, "no half-inning is under way")
+    expect run_game("abe", "sub home vic wes / top 1 / count 1-0", home_pitcher_bats)
+      == needs_pitcher(6)
   })
 }
 
@@ -439,7 +432,7 @@ test "a player can't strike himself out, or walk himself" with scenarios {
     "top 1 / ball / ball / pitcher home zed / sub away abe vic / ball / ball",
   )
   with_tool(() => {
-    expect run_game("vic", events) == failure(1, "g1.game:8: a player can't face himself")
+    expect run_game("vic", events) == refused(8, "a player can't face himself")
   })
 }
 
@@ -461,13 +454,6 @@ test "a batter who has left may enter for the other team, and pitch once his tur
 
       """
   })
-}
-
-const checked_innings = "top 1 / batter abe / home_run / out / out / out / bottom 1 / out / out"
-  + " / out / top 2 / batter eli pitcher vic # from the sheet / double"
-
-fn wrong_batter(line_number: Int, batter: Str) -> CommandResult {
-  failure(1, "g1.game:{line_number}: someone else is at bat: {batter}")
 }
 
 test "a batter line catches a turn that was left out" with scenarios {
@@ -492,7 +478,7 @@ test "a wrong batter line is reported with the man who is there, or the batter i
     expect run_game("abe", "top 1 / strike / strike / strike / out / batter ben")
       == wrong_batter(9, "cal")
     expect run_game("abe", "top 1 / pitcher away zed / batter abe pitcher zed")
-      == failure(1, "g1.game:6: someone else is pitching: vic")
+      == refused(6, "someone else is pitching: vic")
     expect run_game("abe", "top 1 / strike / strike / sub away abe wes / batter abe pitcher zed")
       == wrong_batter(8, "wes")
   })
@@ -501,32 +487,27 @@ test "a wrong batter line is reported with the man who is there, or the batter i
 test "a batter line is refused if it's malformed, or between half-innings" with scenarios {
   with_tool(() => {
     for line in ["batter", "batter abe vic", "batter abe pitcher"] {
-      expect run_game("abe", "top 1 / {line}")
-        == failure(1, "g1.game:5: expected: batter NAME [pitcher NAME]")
+      expect run_game("abe", "top 1 / {line}") == refused(5, "expected: batter NAME [pitcher NAME]")
     }
 
     expect run_game("abe", "top 1 / out / out / out / batter kit")
-      == failure(1, "g1.game:8: no half-inning is under way")
+      == refused(8, "no half-inning is under way")
   })
 }
 
 test "while a pitcher line is needed, a batter line can name only the batter" with scenarios {
   with_tool(() => {
-    expect run_game("abe", "sub home vic wes / top 1 / batter abe pitcher vic", "vic") == failure(
-      1,
-      "g1.game:6: a pitcher line is needed, since the pitcher was taken out of the order",
-    )
+    expect run_game("abe", "sub home vic wes / top 1 / batter abe pitcher vic", home_pitcher_bats)
+      == needs_pitcher(6)
 
     events =
       "sub home vic wes / top 1 / batter abe / pitcher home zed / batter abe pitcher zed / single"
-    expect run_game("zed --by count", events, "vic") == CommandResult {
-      stdout: """
-        As a pitcher
-        Count  Pitches  PA  AB  H  2B  3B  HR  BB  HBP  SO    AVG    OBP    SLG
-        0-0          1   1   1  1   0   0   0   0    0   0  1.000  1.000  1.000
-        Total        1   1   1  1   0   0   0   0    0   0  1.000  1.000  1.000
+    expect printed("zed --by count", events, home_pitcher_bats) == """
+      As a pitcher
+      Count  Pitches  PA  AB  H  2B  3B  HR  BB  HBP  SO    AVG    OBP    SLG
+      0-0          1   1   1  1   0   0   0   0    0   0  1.000  1.000  1.000
+      Total        1   1   1  1   0   0   0   0    0   0  1.000  1.000  1.000
 
-        """,
-    }
+      """
   })
 }
