@@ -14,6 +14,9 @@ const both_pitchers_bat = home_pitcher_bats.replace("abe", "jon")
 const steal_at_one_and_one =
   "top 1 / single / ball / strike / strike 1-2 / ball / ball / single 2-H"
 
+const both_leave_at_full_count =
+  "top 1 / out / out / out / bottom 1 / count 3-2 / sub home kit wes / pitcher away zed"
+
 const checked_innings = "top 1 / batter abe / home_run / out / out / out / bottom 1 / out / out"
   + " / out / top 2 / batter eli pitcher vic # from the sheet / double"
 
@@ -349,6 +352,25 @@ test "a player who leaves after a count line leaves at that count" with scenario
   })
 }
 
+test "a departed batter keeps the strikeout on which his substitute reaches first" with scenarios {
+  with_tool(() => {
+    events = "top 1 / count 0-2 / sub away abe wes / strike B-1 / batter ben / home_run"
+    expect printed_rows("abe", events) == ["0-2 ...: 0, 1 PA, 1 SO", "Total: 0, 1 PA, 1 SO"]
+    expect printed_rows("wes", events) == ["0-2 ...: 1", "Total: 1"]
+    expect printed_rows("ben", events)
+      == ["0-0 1..: 1, 1 PA, 1 H, 1 HR", "Total: 1, 1 PA, 1 H, 1 HR"]
+  })
+}
+
+test "a pitcher who leaves the mound and returns in one turn has its walk once" with scenarios {
+  with_tool(() => {
+    events = "top 1 / ball / ball / pitcher home zed / ball / pitcher home vic / ball"
+    expect printed_rows("vic --by count", events, home_pitcher_bats)
+      == ["0-0: 1", "1-0: 1", "3-0: 1, 1 PA, 1 BB", "Total: 3, 1 PA, 1 BB"]
+    expect printed_rows("zed --by count", events, home_pitcher_bats) == ["2-0: 1", "Total: 1"]
+  })
+}
+
 test "a turn doesn't pass through the counts that a count line skips" with scenarios {
   with_tool(() => {
     expect through("abe --by count", "top 1 / strike / strike / foul / count 2-2 / double") == [
@@ -436,6 +458,39 @@ test "a player can't strike himself out, or walk himself" with scenarios {
   })
 }
 
+test "playing for both teams is reported before facing himself" with scenarios {
+  with_tool(() => {
+    events = "top 1 / ball / ball / pitcher home zed / sub away abe vic"
+    expect run_game("vic", events, home_pitcher_bats)
+      == refused(8, "a player can't play for both teams at once")
+  })
+}
+
+test "after both players leave at a full count, each bad change has its own reason" with scenarios {
+  (line, reason): (Str, Str) = each(
+    ("sub home wes jon", "a player can't face himself"),
+    ("pitcher away kit", "a player can't face himself"),
+    ("sub home kit jon", "the player who leaves isn't in that batting order"),
+    ("pitcher home kit", "a player who has left the game can't come back"),
+  )
+  with_tool(() => {
+    expect run_game("wes", "{both_leave_at_full_count} / {line}") == refused(12, reason)
+  })
+}
+
+test "a departed pitcher keeps his walk, even once he pitches for the team at bat" with scenarios {
+  with_tool(() => {
+    events = "{both_leave_at_full_count} / pitcher home jon / automatic_ball"
+    for player in ["jon", "wes"] {
+      expect through("{player} --by count", events)
+        == ["0-0: 0, 1 PA, 1 BB", "3-2: 0, 1 PA, 1 BB", "Total: 0, 1 PA, 1 BB"]
+    }
+
+    expect run_game("zed", events)
+      == failure(1, "zed has no pitches or plate appearances in these games")
+  })
+}
+
 test "a batter who has left may enter for the other team, and pitch once his turn is over"
     with scenarios {
   with_tool(() => {
@@ -510,4 +565,27 @@ test "while a pitcher line is needed, a batter line can name only the batter" wi
 
       """
   })
+}
+
+test "a batter line checks only its own moment, so a slip between two of them can pass"
+    with scenarios {
+  with_tool(() => {
+    events = "top 1 / batter abe / ball / ball / ball / single / ball / out / batter cal"
+    expect printed_rows("abe", events).last() == "Total: 4, 1 PA, 1 H"
+    expect printed_rows("ben", events).last() == "Total: 2, 1 PA"
+
+    slipped = events.replace("single / ", "")
+    expect printed_rows("abe", slipped).last() == "Total: 4, 1 PA, 1 BB"
+    expect printed_rows("ben", slipped).last() == "Total: 1, 1 PA"
+  })
+}
+
+test "a missing half-inning or pitcher line is reported before a line's other faults"
+    with scenarios {
+  (events, refusal): (Str, CommandResult) = each(
+    ("sub home vic wes / batter ben pitcher zed", refused(5, "no half-inning is under way")),
+    ("top 1 / ball / sub home vic wes / count 0-0", needs_pitcher(7)),
+    ("top 1 / sub home vic wes / ball 1-2", needs_pitcher(6)),
+  )
+  with_tool(() => { expect run_game("abe", events, home_pitcher_bats) == refusal })
 }
