@@ -1,17 +1,6 @@
 import ./baseball { Balls, Strikes }
-
-// The away team is a1 to a9 with the pitcher ap, and the home team is h1 to h9 with hp.
-fn lineup(team: Str) -> Lineup {
-  var order: [Player; 9] = ["1", "2", "3", "4", "5", "6", "7", "8", "9"]
-  for edit player in order { player.insert(0, team) }
-  Lineup { order, pitcher: "{team}p" }
-}
-
-fn started() -> Game {
-  var game = Game(lineup("a"), lineup("h"))
-  game.begin(1, :away)
-  game
-}
+import ./helpers { figures, lineup, play_all, started, total }
+import ./splits { Splits }
 
 fn Game.begin(edit self, inning: Int, batting: Side) {
   _ = @apply(:half_inning(Half { inning, batting }, false))
@@ -19,9 +8,11 @@ fn Game.begin(edit self, inning: Int, batting: Side) {
 
 // Plays the calls, and returns the last one's credit.
 fn Game.pitch(edit self, calls: [Call]) -> Credit {
-  var last: Credit? = none
-  for call in calls { last = @apply(:play(call, [])) }
-  last else panic("there's at least one call")
+  play_all(edit self, calls).last() else panic("there's at least one call")
+}
+
+fn Game.give(edit self, balls: Balls, strikes: Strikes) {
+  _ = @apply(:count(Count { balls, strikes }))
 }
 
 fn charged(outcome: Outcome, batter: Str, pitcher: Str) -> Appearance {
@@ -193,10 +184,6 @@ test "while a team needs a pitcher, only its calls in the field are refused" {
   expect game.apply(:pitching_change(:home, "h9")) fails :cannot_return
 }
 
-fn Game.give(edit self, balls: Balls, strikes: Strikes) {
-  _ = @apply(:count(Count { balls, strikes }))
-}
-
 test "a given count changes only the count and the trail, and is refused if a part would go down" {
   var game = started()
   _ = game.pitch([:out, :single, :ball, :strike])
@@ -258,6 +245,35 @@ test "a runner's third out drops a count that was given" {
   game.give(3, 2)
   _ = game.apply(:runners(caught_stealing))
   expect game.turn == Turn {}
+}
+
+test "a caller who replays single events can give the count, and can't lower it" {
+  var replay = Splits(), game = started()
+  two_and_two = Count { balls: 2, strikes: 2 }
+  replay.add(game.pitch([:ball]))
+  expect game.apply(:count(two_and_two)) is none
+  expect game.give(1, 2) fails :count_goes_down
+  expect game.turn.count == two_and_two
+  replay.add(game.pitch([:strike]))
+
+  batter = replay.breakdown(:batter, "a1") else panic("he batted")
+  expect batter.by_situation.map((situation, line) => (situation.count, figures(line)))
+    == [(Count {}, "1 P"), (two_and_two, "1 P, 1 PA, 1 SO")]
+}
+
+test "a caller who replays single events can check who is there, and nobody faces himself" {
+  var replay = Splits(), game = started()
+  replay.add_all(play_all(edit game, [:strike, :strike]))
+  _ = game.apply(:substitution(:away, "a1", "x"))
+  expect game.apply(:at_bat("a1", none)) fails :wrong_batter("x")
+  expect game.apply(:at_bat("x", "y")) fails :wrong_pitcher("hp")
+  expect game.apply(:at_bat("x", "hp")) is none
+  expect game.apply(:pitching_change(:home, "a1")) fails :faces_himself
+  replay.add(game.pitch([:strike]))
+
+  expect total(replay, :batter, "a1") == "2 P, 1 PA, 1 SO"
+  expect total(replay, :batter, "x") == "1 P"
+  expect total(replay, :pitcher, "hp") == "3 P, 1 PA, 1 SO"
 }
 
 test "of the batters who left a turn, only the one who keeps its strikeout can't pitch in it" {

@@ -1,14 +1,10 @@
 import ./baseball { Count, Outcome }
 import ./games { Appearance }
+import ./helpers { total }
 import ./runners { Bases }
 import ./situations { Grouping }
 
 const two_strikes = Situation { count: Count { strikes: 2 }, bases: Bases {} }
-
-fn figures(splits: Splits, role: Role, player: Str) -> (Int, Int)? {
-  total = (try splits.breakdown(role, player)).total
-  (total.count(:pitch), total.plate_appearances())
-}
 
 test "a pitch and its result may go to different players" {
   var splits = Splits()
@@ -21,10 +17,10 @@ test "a pitch and its result may go to different players" {
     },
   })
 
-  expect figures(splits, :batter, "substitute") == (1, 0)
-  expect figures(splits, :batter, "starter") == (0, 1)
-  expect figures(splits, :pitcher, "p") == (1, 1)
-  expect figures(splits, :batter, "p") is none
+  expect total(splits, :batter, "substitute") == "1 P"
+  expect total(splits, :batter, "starter") == "0 P, 1 PA, 1 SO"
+  expect total(splits, :pitcher, "p") == "1 P, 1 PA, 1 SO"
+  expect total(splits, :batter, "p") is none
 }
 
 test "a group holds just the situations with its key" (pitches: List<Situation>) {
