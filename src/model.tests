@@ -3,9 +3,10 @@
 import random
 import ./archives { Archive, BadLine }
 import ./baseball { Call, Outcome }
+import ./helpers { archive_of }
 import ./runners { Bases }
 import ./situations { Grouping, Row }
-import ./splits { Role }
+import ./splits { Breakdown, Role }
 import ./stats { Line, Stat }
 
 const sides: List<Text> = ["away", "home"]
@@ -363,65 +364,6 @@ fn Scorekeeper.take_step(edit self, edit rng: random.Rng, misses_pitches: Bool) 
   if rng.below(300) == 0 { @begin_next_game() }
 }
 
-fn library_figures(file: Str, players: [Text]) -> Figures {
-  var archive = Archive(), figures: Figures = Map()
-  archive.add_file(file)
-  for player in players {
-    for role in Role.all {
-      breakdown = archive.splits.breakdown(role, player) else continue
-      for situation, line in breakdown.by_situation {
-        add_figures(edit figures, "{role.name} {player} {name_of(:situation(situation))}", line)
-      }
-    }
-  }
-
-  figures
-}
-
-fn name_of(row: Row) -> Text {
-  match row {
-    :situation(situation) =>
-      name_of(:count(situation.count)) + " " + name_of(:bases(situation.bases))
-    :count(count) => "{count.balls}-{count.strikes}"
-    :bases(Bases { first, second, third }) => "{[first, second, third]}"
-    :group(group) => group.title
-  }
-}
-
-fn library_row_figures(file: Str, players: [Text]) -> Figures {
-  var archive = Archive(), figures: Figures = Map()
-  archive.add_file(file)
-  rows = Grouping.all.flat_map(grouping => grouping.rows())
-  for player in players {
-    for role in Role.all {
-      breakdown = archive.splits.breakdown(role, player) else continue
-      for row in rows {
-        add_figures(
-          edit figures,
-          "{role.name} {player} within {name_of(row)}",
-          breakdown.within(row),
-        )
-        add_figures(
-          edit figures,
-          "{role.name} {player} through {name_of(row)}",
-          breakdown.through(row),
-        )
-      }
-    }
-  }
-
-  figures
-}
-
-fn add_figures(edit figures: Figures, prefix: Str, line: Line) {
-  if line.is_empty() { return }
-  stats = [Stat.pitch] + Outcome.all.map(outcome => Stat.result(outcome))
-  for stat in stats.filter(stat => line.count(stat) > 0) {
-    what = if stat is :result(outcome) { outcome.name } else { "pitch" }
-    figures["{prefix} {what}"] = line.count(stat)
-  }
-}
-
 // The files from the first 400 seeds have no count lines.
 const first_seed_with_counts = 400
 const seed_count = 600
@@ -437,15 +379,90 @@ fn Scorekeeper.players(self) -> List<Text> {
   starters + List.filled_by(@substitutes, index => "substitute{index + 1}")
 }
 
+// Returns the whole file, with each form of the batter line wherever it can go.
+fn Scorekeeper.checked_file(self) -> Text {
+  var file = "", copied = 0
+  for sighting in @sightings {
+    batter = sighting.batter else continue
+    file += "{@file[copied..sighting.size]}batter {batter}\n"
+    if sighting.pitcher is some(pitcher) { file += "batter {batter} pitcher {pitcher}\n" }
+    copied = sighting.size
+  }
+
+  "{file}{@file[copied..]}end\n"
+}
+
+// Gives the scorekeeper's file to the library, and returns the figures in the named lines that
+// `lines_of` reads from each player's breakdowns.
+fn library_figures(keeper: Scorekeeper, lines_of: fn(Breakdown) -> List<(Text, Line)>) -> Figures {
+  archive = archive_of(keeper.file + "end\n")
+  var figures: Figures = Map()
+  for player in keeper.players() {
+    for role in Role.all {
+      breakdown = archive.splits.breakdown(role, player) else continue
+      for (name, line) in lines_of(breakdown) {
+        add_figures(edit figures, "{role.name} {player} {name}", line)
+      }
+    }
+  }
+
+  figures
+}
+
+fn situation_lines(breakdown: Breakdown) -> List<(Text, Line)> {
+  breakdown.by_situation.map((situation, line) => (name_of_row(:situation(situation)), line))
+}
+
+const all_rows = Grouping.all.flat_map(grouping => grouping.rows())
+
+fn row_lines(breakdown: Breakdown) -> List<(Text, Line)> {
+  var lines = List<(Text, Line)>()
+  for row in all_rows {
+    name = name_of_row(row)
+    lines.push(("within {name}", breakdown.within(row)))
+    lines.push(("through {name}", breakdown.through(row)))
+  }
+
+  lines
+}
+
+fn name_of_row(row: Row) -> Text {
+  match row {
+    :situation(situation) =>
+      name_of_row(:count(situation.count)) + " " + name_of_row(:bases(situation.bases))
+    :count(count) => "{count.balls}-{count.strikes}"
+    :bases(Bases { first, second, third }) => "{[first, second, third]}"
+    :group(group) => group.title
+  }
+}
+
+fn add_figures(edit figures: Figures, prefix: Str, line: Line) {
+  if line.is_empty() { return }
+  stats = [Stat.pitch] + Outcome.all.map(outcome => Stat.result(outcome))
+  for stat in stats.filter(stat => line.count(stat) > 0) {
+    what = if stat is :result(outcome) { outcome.name } else { "pitch" }
+    figures["{prefix} {what}"] = line.count(stat)
+  }
+}
+
+fn refusal(file: Str) -> Text? {
+  _ = archive_of(file) catch bad { return "{bad.line_number}: {bad.problem.message()}" }
+  none
+}
+
+fn pitches(archive: Archive, role: Role, player: Str) -> Int {
+  archive.splits.breakdown(role, player)?.total.count(:pitch) else 0
+}
+
 test "the library agrees with a plain scorekeeper" {
   keeper = scored(each(0..seed_count))
-  expect library_figures(keeper.file + "end\n", keeper.players()) == keeper.figures
+  expect library_figures(keeper, situation_lines) == keeper.figures
 }
 
 test "the library agrees with the scorekeeper on every row, within it and through it" {
   set_time_limit(120s)
   keeper = scored(each(0..seed_count))
-  expect library_row_figures(keeper.file + "end\n", keeper.players()) == keeper.row_figures
+  expect library_figures(keeper, row_lines) == keeper.row_figures
 }
 
 test "any call or count in place of a pitcher line that's owed is refused on its line" {
@@ -461,25 +478,6 @@ test "any call or count in place of a pitcher line that's owed is refused on its
       }
     }
   }
-}
-
-// Returns the whole file, with each form of the batter line wherever it can go.
-fn Scorekeeper.checked_file(self) -> Text {
-  var file = "", copied = 0
-  for sighting in @sightings {
-    batter = sighting.batter else continue
-    file += "{@file[copied..sighting.size]}batter {batter}\n"
-    if sighting.pitcher is some(pitcher) { file += "batter {batter} pitcher {pitcher}\n" }
-    copied = sighting.size
-  }
-
-  "{file}{@file[copied..]}end\n"
-}
-
-fn archive_of(file: Str) -> Archive {
-  var archive = Archive()
-  archive.add_file(file)
-  archive
 }
 
 test "naming the players who are there, at any point in a turn, changes no figure" {
@@ -511,11 +509,6 @@ test "naming anyone else is refused on that line, with the reason" {
   }
 }
 
-fn refusal(file: Str) -> Text? {
-  _ = archive_of(file) catch bad { return "{bad.line_number}: {bad.problem.message()}" }
-  none
-}
-
 test "where the players are named, a line that's left out gives nobody another man's pitches" {
   keeper = scored(60 * each(0..seed_count / 60))
   file = keeper.checked_file()
@@ -530,10 +523,6 @@ test "where the players are named, a line that's left out gives nobody another m
       }
     }
   }
-}
-
-fn pitches(archive: Archive, role: Role, player: Str) -> Int {
-  archive.splits.breakdown(role, player)?.total.count(:pitch) else 0
 }
 
 // Without this, a change to the scorekeeper's odds could leave a case out unnoticed.
