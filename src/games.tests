@@ -77,6 +77,24 @@ test "when both leave at a full count, each keeps only his own kind of result" {
   expect game.pitch([call]).appearance == expected
 }
 
+test "a caller can read a turn's departures, and ask whom it would charge" {
+  var game = started()
+  _ = game.pitch([:strike])
+  _ = game.apply(:substitution(:away, "a1", "wes"))
+  game.give(3, 2)
+  _ = game.apply(:substitution(:away, "wes", "yan"))
+  _ = game.apply(:pitching_change(:home, "zed"))
+
+  full = Count { balls: 3, strikes: 2 }
+  expect game.turn.departed_batters == [
+    Departure { player: "a1", count: Count { strikes: 1 } },
+    Departure { player: "wes", count: full },
+  ]
+  expect game.turn.departed_pitchers == [Departure { player: "hp", count: full }]
+  expect game.turn.charged(:strikeout, game.matchup()) == Matchup { batter: "wes", pitcher: "zed" }
+  expect game.turn.charged(:walk, game.matchup()) == Matchup { batter: "yan", pitcher: "hp" }
+}
+
 test "changes away from the plate don't touch the turn" {
   var game = started()
   _ = game.pitch([:strike, :strike, :ball, :ball, :ball])

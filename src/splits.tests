@@ -1,6 +1,6 @@
 import ./baseball { Count, Outcome }
 import ./games { Appearance }
-import ./helpers { total }
+import ./helpers { figures, play_all, started, total }
 import ./runners { Bases }
 import ./situations { Grouping }
 
@@ -21,6 +21,17 @@ test "a pitch and its result may go to different players" {
   expect total(splits, :batter, "starter") == "0 P, 1 PA, 1 SO"
   expect total(splits, :pitcher, "p") == "1 P, 1 PA, 1 SO"
   expect total(splits, :batter, "p") is none
+}
+
+test "a turn's credits can be added in reverse" {
+  var splits = Splits(), game = started()
+  splits.add_all(play_all(edit game, [:strike, :ball, :foul, :double]).reversed())
+  batter = splits.breakdown(:batter, "a1") else panic("he batted")
+  expect figures(batter.through(:count(Count { strikes: 1 }))) == "3 P, 1 PA, 1 H"
+
+  by_strikes = batter.grouped(situation => situation.count.strikes)
+  expect by_strikes.map((strikes, line) => "{strikes}: {figures(line)}").sorted()
+    == ["0: 1 P", "1: 2 P", "2: 1 P, 1 PA, 1 H"]
 }
 
 test "a group holds just the situations with its key" (pitches: List<Situation>) {
