@@ -4,7 +4,7 @@ import ./impossible { Impossible }
 import ./runners { Bases, Field, Move }
 import ./situations { Situation, Trail }
 import ./teams { Lineup, Team }
-import ./turns { Departure, Turn }
+import ./turns { Departure, Stakes, Turn }
 
 pub type Side = away | home
 
@@ -44,17 +44,13 @@ pub fn Credit.trail(self) -> Trail {
 
 pub spec fn Credit.has_passed_start(self) -> Bool { @trail().meets(:count(Count {})) }
 
-// The departed players who would be charged if the turn ended in a strikeout, or in a walk.
-data Stakes { strikeout: Player? = none, walk: Player? = none }
-
 pub type Game {
   pub readonly away: Team,
   pub readonly home: Team,
   pub readonly half: Half = Half { inning: 1, batting: :away },  // Between halves, the next one.
   pub readonly field: Field? = none,                             // It's none between halves.
   pub readonly turn: Turn = Turn {},
-  // These follow from the turn, and are kept so that a change needn't search all its departures.
-  stakes: Stakes = Stakes {},
+  stakes: Stakes = Stakes(),
 }
   // No count, trail or departed player is carried into the next half-inning.
   claim if @field is none { @turn == Turn {} }
@@ -64,10 +60,7 @@ pub type Game {
   claim not @home.is_playing(@away.pitcher)
     and every player in @away.order { not @home.is_playing(player) }
   // The stakes name the players whom the turn would charge, and neither is facing himself.
-  claim @stakes.strikeout
-    == @turn.departed_batters.first_where(left => turns.batter_keeps_strikeout(left.count))?.player
-  claim @stakes.walk
-    == @turn.departed_pitchers.first_where(left => turns.pitcher_keeps_walk(left.count))?.player
+  claim @stakes.follow_from(@turn)
   claim match @half.batting {
     :away => @stakes.strikeout != @home.pitcher and @stakes.walk != @away.batter()
     :home => @stakes.strikeout != @away.pitcher and @stakes.walk != @home.batter()
@@ -408,8 +401,7 @@ fn Game.play(edit self, call: Call, moves: [Move]) -> Credit {
     @turn.count = count
     @turn.trail = credit.trail()
   } else {
-    @turn = Turn {}
-    @stakes = Stakes {}
+    @turn.start_fresh(edit @stakes)
     edit batting = if @half.batting == :away { @away } else { @home }
     batting.call_next_batter()
   }
@@ -447,8 +439,7 @@ fn Game.check_players(self, batter: Player, pitcher: Player?) {
 fn Game.settle(edit self, field: Field?) {
   @field = field
   if field is none {
-    @turn = Turn {}
-    @stakes = Stakes {}
+    @turn.start_fresh(edit @stakes)
     @half = match @half.batting {
       :away => Half { inning: @half.inning, batting: :home }
       :home => Half { inning: @half.inning + 1, batting: :away }
@@ -462,24 +453,16 @@ fn Game.substitute(edit self, side: Side, leaving: Player, entering: Player) {
   if is_at_bat and @stakes.walk == entering { fail Impossible.faces_himself }
   edit team = if side == :away { @away } else { @home }
   team.substitute(leaving, entering)
-  if is_at_bat {
-    @turn.departed_batters.push(Departure { player: leaving, count: @turn.count })
-    if @stakes.strikeout is none and turns.batter_keeps_strikeout(@turn.count) {
-      @stakes.strikeout = leaving
-    }
-  }
+  if is_at_bat { @turn.add_departed_batter(edit @stakes, leaving) }
 }
 
 fn Game.change_pitcher(edit self, side: Side, entering: Player) {
   if @team(side.other()).is_playing(entering) { fail Impossible.on_both_teams }
   if side != @half.batting and @stakes.strikeout == entering { fail Impossible.faces_himself }
-  departure = Departure { player: @team(side).pitcher, count: @turn.count }
+  leaving = @team(side).pitcher
   edit team = if side == :away { @away } else { @home }
   team.change_pitcher(entering)
-  if @field is not none and side != @half.batting and entering != departure.player {
-    @turn.departed_pitchers.push(departure)
-    if @stakes.walk is none and turns.pitcher_keeps_walk(@turn.count) {
-      @stakes.walk = departure.player
-    }
+  if @field is not none and side != @half.batting and entering != leaving {
+    @turn.add_departed_pitcher(edit @stakes, leaving)
   }
 }

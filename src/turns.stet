@@ -13,17 +13,25 @@ pub data Turn {
   trail: Trail = Trail.empty(),  // What it has passed through so far.
 }
 
-internal fn batter_keeps_strikeout(count: Count) -> Bool {
+fn batter_keeps_strikeout(count: Count) -> Bool {
   claim result == (count.strikes == 2)
 
   count.strikes == 2
 }
 
-internal fn pitcher_keeps_walk(count: Count) -> Bool {
+fn pitcher_keeps_walk(count: Count) -> Bool {
   // These are the counts that the official scoring rules list.
   claim result == ((count.balls, count.strikes) is (2, 0) | (2, 1) | (3, 0) | (3, 1) | (3, 2))
 
   count.balls >= 2 and count.balls > count.strikes
+}
+
+fn strikeout_keeper(batters: [Departure]) -> Player? {
+  batters.first_where(left => batter_keeps_strikeout(left.count))?.player
+}
+
+fn walk_keeper(pitchers: [Departure]) -> Player? {
+  pitchers.first_where(left => pitcher_keeps_walk(left.count))?.player
 }
 
 // Returns who is charged with the outcome, given who was playing when the turn ended.
@@ -49,15 +57,37 @@ pub fn Turn.charged(self, outcome: Outcome, finishers: Matchup) -> Matchup {
   claim result.pitcher == finishers.pitcher
     or @departed_pitchers.any(left => left.player == result.pitcher)
 
-  if outcome == :strikeout
-      and @departed_batters.first_where(left => batter_keeps_strikeout(left.count)) is some(first) {
-    return Matchup { ..finishers, batter: first.player }
-  }
+  batter = if outcome == :strikeout { strikeout_keeper(@departed_batters) } else { none }
+  pitcher = if outcome == :walk { walk_keeper(@departed_pitchers) } else { none }
+  Matchup { batter: batter else finishers.batter, pitcher: pitcher else finishers.pitcher }
+}
 
-  if outcome == :walk
-      and @departed_pitchers.first_where(left => pitcher_keeps_walk(left.count)) is some(first) {
-    return Matchup { ..finishers, pitcher: first.player }
-  }
+// A cache of a turn's two keepers, since a game needs them at every change, and a turn may have any
+// number of changes. It can't be a field of Turn, whose departures a caller may set for himself.
+// The functions below change a turn and its stakes together.
+internal type Stakes { pub readonly strikeout: Player? = none, pub readonly walk: Player? = none }
 
-  finishers
+internal fn Stakes.new() -> Stakes { Stakes {} }
+
+internal spec fn Stakes.follow_from(self, turn: Turn) -> Bool {
+  @strikeout
+      == turn.departed_batters.first_where(left => batter_keeps_strikeout(left.count))?.player
+    and @walk == turn.departed_pitchers.first_where(left => pitcher_keeps_walk(left.count))?.player
+}
+
+internal fn Turn.add_departed_batter(edit self, edit stakes: Stakes, take player: Player) {
+  @departed_batters.push(Departure { player, count: @count })
+  if stakes.strikeout is none {
+    stakes.strikeout = strikeout_keeper(@departed_batters.last_items(1))
+  }
+}
+
+internal fn Turn.add_departed_pitcher(edit self, edit stakes: Stakes, take player: Player) {
+  @departed_pitchers.push(Departure { player, count: @count })
+  if stakes.walk is none { stakes.walk = walk_keeper(@departed_pitchers.last_items(1)) }
+}
+
+internal fn Turn.start_fresh(edit self, edit stakes: Stakes) {
+  self = Turn {}
+  stakes = Stakes()
 }
