@@ -85,20 +85,6 @@ pub fn Game.new(away: Lineup, home: Lineup) -> Game fails Impossible {
   Game { away: away_team, home: home_team }
 }
 
-spec fn are_apart(away: Lineup, home: Lineup) -> Bool {
-  away.pitcher != home.pitcher
-    and not home.order.has(away.pitcher)
-    and every player in away.order { player != home.pitcher and not home.order.has(player) }
-}
-
-spec fn starts_with(team: Team, lineup: Lineup) -> Bool {
-  team.order == lineup.order
-    and team.pitcher == lineup.pitcher
-    and not team.needs_pitcher
-    and team.due_up == 0
-    and every player: Player { not team.has_replaced(player) }
-}
-
 pub fn Game.team(self, side: Side) -> read Team {
   claim identical(result, match side {
     :away => @away
@@ -220,6 +206,128 @@ pub fn Game.apply(edit self, event: Event) -> Credit? fails Impossible {
   }
 
   none
+}
+
+fn Game.begin_half(edit self, half: Half, has_automatic_runner: Bool) {
+  if @field is not none { fail Impossible.half_not_over }
+  if half != @half { fail Impossible.wrong_half }
+  @field = Field { bases: Bases { second: has_automatic_runner } }
+}
+
+fn Game.play(edit self, call: Call, moves: [Move]) -> Credit {
+  field = @field_for_pitch()
+  progress = @turn.count.after(call)
+  outcome = if progress is :ends(ending) { some(ending) } else { none }
+  next_field = field.after(outcome, moves, call.is_ball_dead())
+
+  matchup = @matchup()
+  credit = Credit {
+    situation: Situation { count: @turn.count, bases: field.bases },
+    pitch: if call.is_pitch() { matchup } else { none },
+    appearance: outcome.map(ending => {
+      Appearance { outcome: ending, charged: @turn.charged(ending, matchup) }
+    }),
+    earlier: @turn.trail,
+  }
+
+  if progress is :continues(count) {
+    @turn.count = count
+    @turn.trail = credit.trail()
+  } else {
+    @turn.start_fresh(edit @stakes)
+    edit batting = if @half.batting == :away { @away } else { @home }
+    batting.call_next_batter()
+  }
+
+  @settle(next_field)
+  credit
+}
+
+// Takes the field as a play left it, which is none after the third out. An unfinished turn is then
+// dropped, and since the order hasn't moved, its batter leads off his team's next inning.
+fn Game.settle(edit self, field: Field?) {
+  @field = field
+  if field is none {
+    @turn.start_fresh(edit @stakes)
+    @half = match @half.batting {
+      :away => Half { inning: @half.inning, batting: :home }
+      :home => Half { inning: @half.inning + 1, batting: :away }
+    }
+  }
+}
+
+fn Game.substitute(edit self, side: Side, leaving: Player, entering: Player) {
+  if @team(side.other()).is_playing(entering) { fail Impossible.on_both_teams }
+  is_at_bat = @field is not none and side == @half.batting and leaving == @team(side).batter()
+  if is_at_bat and @stakes.walk == entering { fail Impossible.faces_himself }
+  edit team = if side == :away { @away } else { @home }
+  team.substitute(leaving, entering)
+  if is_at_bat { @turn.add_departed_batter(edit @stakes, leaving) }
+}
+
+fn Game.change_pitcher(edit self, side: Side, entering: Player) {
+  if @team(side.other()).is_playing(entering) { fail Impossible.on_both_teams }
+  if side != @half.batting and @stakes.strikeout == entering { fail Impossible.faces_himself }
+  leaving = @team(side).pitcher
+  edit team = if side == :away { @away } else { @home }
+  team.change_pitcher(entering)
+  if @field is not none and side != @half.batting and entering != leaving {
+    @turn.add_departed_pitcher(edit @stakes, leaving)
+  }
+}
+
+fn Game.skip_to(edit self, count: Count) {
+  field = @field_for_pitch()
+  if count.balls < @turn.count.balls or count.strikes < @turn.count.strikes {
+    fail Impossible.count_goes_down
+  }
+
+  // The turn has passed through the count that it leaves, even if no call was written there.
+  if count != @turn.count {
+    @turn.trail = @turn.trail.plus(Situation { count: @turn.count, bases: field.bases })
+  }
+
+  @turn.count = count
+}
+
+// If several things are wrong, the order of these checks decides which reason is given.
+fn Game.check_players(self, batter: Player, pitcher: Player?) {
+  if @field is none { fail Impossible.between_innings }
+  actual = @matchup()
+  if batter != actual.batter { fail Impossible.wrong_batter(actual.batter) }
+  if pitcher is some(named) {
+    @check_has_pitcher()
+    if named != actual.pitcher { fail Impossible.wrong_pitcher(actual.pitcher) }
+  }
+}
+
+fn Game.field_for_pitch(self) -> Field {
+  field = @field_in_play()
+  @check_has_pitcher()
+  field
+}
+
+fn Game.field_in_play(self) -> Field { @field else fail Impossible.between_innings }
+
+fn Game.check_has_pitcher(self) {
+  if @team(@half.batting.other()).needs_pitcher { fail Impossible.needs_pitcher }
+}
+
+// The rest of this file states the rules for the claims, and never runs. It's written apart from
+// the code above, so that one slip can't change both.
+
+spec fn are_apart(away: Lineup, home: Lineup) -> Bool {
+  away.pitcher != home.pitcher
+    and not home.order.has(away.pitcher)
+    and every player in away.order { player != home.pitcher and not home.order.has(player) }
+}
+
+spec fn starts_with(team: Team, lineup: Lineup) -> Bool {
+  team.order == lineup.order
+    and team.pitcher == lineup.pitcher
+    and not team.needs_pitcher
+    and team.due_up == 0
+    and every player: Player { not team.has_replaced(player) }
 }
 
 spec fn is_possible(game: Game, event: Event) -> Bool {
@@ -364,105 +472,5 @@ spec fn needs_pitcher_after(side: Side, before: Team, event: Event) -> Bool {
     :substitution(team, leaving, _) if team == side and leaving == before.pitcher => true
     :pitching_change(team, _) if team == side => false
     else => before.needs_pitcher
-  }
-}
-
-fn Game.field_in_play(self) -> Field { @field else fail Impossible.between_innings }
-
-fn Game.field_for_pitch(self) -> Field {
-  field = @field_in_play()
-  if @team(@half.batting.other()).needs_pitcher { fail Impossible.needs_pitcher }
-  field
-}
-
-fn Game.begin_half(edit self, half: Half, has_automatic_runner: Bool) {
-  if @field is not none { fail Impossible.half_not_over }
-  if half != @half { fail Impossible.wrong_half }
-  @field = Field { bases: Bases { second: has_automatic_runner } }
-}
-
-fn Game.play(edit self, call: Call, moves: [Move]) -> Credit {
-  field = @field_for_pitch()
-  progress = @turn.count.after(call)
-  outcome = if progress is :ends(ending) { some(ending) } else { none }
-  next_field = field.after(outcome, moves, call.is_ball_dead())
-
-  matchup = @matchup()
-  credit = Credit {
-    situation: Situation { count: @turn.count, bases: field.bases },
-    pitch: if call.is_pitch() { matchup } else { none },
-    appearance: outcome.map(ending => {
-      Appearance { outcome: ending, charged: @turn.charged(ending, matchup) }
-    }),
-    earlier: @turn.trail,
-  }
-
-  if progress is :continues(count) {
-    @turn.count = count
-    @turn.trail = credit.trail()
-  } else {
-    @turn.start_fresh(edit @stakes)
-    edit batting = if @half.batting == :away { @away } else { @home }
-    batting.call_next_batter()
-  }
-
-  @settle(next_field)
-  credit
-}
-
-fn Game.skip_to(edit self, count: Count) {
-  field = @field_for_pitch()
-  if count.balls < @turn.count.balls or count.strikes < @turn.count.strikes {
-    fail Impossible.count_goes_down
-  }
-
-  // The turn has passed through the count that it leaves, even if no call was written there.
-  if count != @turn.count {
-    @turn.trail = @turn.trail.plus(Situation { count: @turn.count, bases: field.bases })
-  }
-
-  @turn.count = count
-}
-
-fn Game.check_players(self, batter: Player, pitcher: Player?) {
-  _ = @field_in_play()
-  actual = @matchup()
-  if batter != actual.batter { fail Impossible.wrong_batter(actual.batter) }
-  if pitcher is some(named) {
-    _ = @field_for_pitch()
-    if named != actual.pitcher { fail Impossible.wrong_pitcher(actual.pitcher) }
-  }
-}
-
-// Takes the field as a play left it, which is none after the third out. An unfinished turn is then
-// dropped, and since the order hasn't moved, its batter leads off his team's next inning.
-fn Game.settle(edit self, field: Field?) {
-  @field = field
-  if field is none {
-    @turn.start_fresh(edit @stakes)
-    @half = match @half.batting {
-      :away => Half { inning: @half.inning, batting: :home }
-      :home => Half { inning: @half.inning + 1, batting: :away }
-    }
-  }
-}
-
-fn Game.substitute(edit self, side: Side, leaving: Player, entering: Player) {
-  if @team(side.other()).is_playing(entering) { fail Impossible.on_both_teams }
-  is_at_bat = @field is not none and side == @half.batting and leaving == @team(side).batter()
-  if is_at_bat and @stakes.walk == entering { fail Impossible.faces_himself }
-  edit team = if side == :away { @away } else { @home }
-  team.substitute(leaving, entering)
-  if is_at_bat { @turn.add_departed_batter(edit @stakes, leaving) }
-}
-
-fn Game.change_pitcher(edit self, side: Side, entering: Player) {
-  if @team(side.other()).is_playing(entering) { fail Impossible.on_both_teams }
-  if side != @half.batting and @stakes.strikeout == entering { fail Impossible.faces_himself }
-  leaving = @team(side).pitcher
-  edit team = if side == :away { @away } else { @home }
-  team.change_pitcher(entering)
-  if @field is not none and side != @half.batting and entering != leaving {
-    @turn.add_departed_pitcher(edit @stakes, leaving)
   }
 }
