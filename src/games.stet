@@ -105,64 +105,30 @@ pub fn Game.matchup(self) -> Matchup {
 
 // Only a play gives a credit.
 pub fn Game.apply(edit self, event: Event) -> Credit? fails Impossible {
+  // Just the impossible events are refused, and they change nothing.
   claim succeeds == is_possible(old self, event)
+  claim if keeps_play_going(old self, event) { succeeds }
   claim if fails { identical(self, old self) }
+
+  // A play is credited to the right players, in the right rows.
   claim if succeeds { is_right_credit(old self, event, result) }
-  claim if succeeds { is_right_turn(old self, event, self) }
-  claim if succeeds { is_right_field(old @field, old @turn.count, event, @field) }
-  claim if succeeds { is_right_half(old self, self) }
-  claim if succeeds {
-    every side: Side {
-      is_right_lineup(side, (old self).team(side), event, @team(side))
-    }
-  }
-
-  claim if succeeds {
-    every side: Side {
-      remembers_replaced(side, (old self).team(side), event, @team(side))
-    }
-  }
-
-  claim if succeeds {
-    every side: Side {
-      @team(side).needs_pitcher == needs_pitcher_after(side, (old self).team(side), event)
-    }
-  }
-
-  // A player who has left the game stays out.
-  claim every side: Side, player: Player {
-    if (old self).team(side).has_replaced(player) and not (old self).team(side).is_playing(player) {
-      not @team(side).is_playing(player)
-    }
-  }
-
-  // Whatever the count and the runners, a turn can always go on, and can always be completed.
-  // At most it waits for a pitching change, and one that keeps the same man is then accepted.
-  spec fielders = (old self).team(old @half.batting.other())
-  claim if fielders.needs_pitcher
-      and event == :pitching_change(old @half.batting.other(), fielders.pitcher) {
-    succeeds
-  }
-
-  claim if old @field is not none
-      and not fielders.needs_pitcher
-      and event is :play(call, [])
-      and call is :ball | :strike | :foul | :out {
-    succeeds
-  }
-
+  claim if succeeds and result is some(credit) { nobody_faces_himself(credit) }
   claim if succeeds and result is some(credit) { credit.has_passed_start() }
 
-  // Nobody is both the batter and the pitcher of one pitch or one result.
-  claim if succeeds and result?.pitch is some(matchup) { matchup.batter != matchup.pitcher }
-  claim if succeeds and result?.appearance is some(appearance) {
-    appearance.charged.batter != appearance.charged.pitcher
-  }
-
-  // Neither the balls nor the strikes go down until the turn or the half-inning is over.
+  // Until the turn or the half-inning is over, the turn forgets nothing and its count never falls.
+  claim if succeeds { is_right_turn(old self, event, self) }
   claim if succeeds and result?.appearance is none and @field is not none {
     @turn.count.balls >= old @turn.count.balls and @turn.count.strikes >= old @turn.count.strikes
   }
+
+  // The runners, the half-innings and the batting orders move on as they should.
+  claim if succeeds { is_right_field(old @field, old @turn.count, event, @field) }
+  claim if succeeds { is_right_half(old self, self) }
+  claim if succeeds { is_right_due_up(old self, result, self) }
+
+  // The teams change only as the event says, and a player who has left the game stays out.
+  claim if succeeds { are_right_teams(old self, event, self) }
+  claim nobody_comes_back(old self, self)
 
   // Giving the count credits nobody, and touches only the turn, or nothing if it stood there
   // already.
@@ -178,21 +144,6 @@ pub fn Game.apply(edit self, event: Event) -> Credit? fails Impossible {
       and identical(self, old self)
       and batter == @matchup().batter
       and (pitcher is none or pitcher == @matchup().pitcher)
-  }
-
-  // The teams never change sides while a turn goes on.
-  claim if @field is not none { @half == old @half }
-
-  // A team's order moves on only when it completes a turn, so an interrupted batter bats again.
-  claim if succeeds {
-    every side: Side {
-      @team(side).due_up
-        == if side == old @half.batting and result?.appearance is not none {
-          ((old self).team(side).due_up + 1) % 9
-        } else {
-          (old self).team(side).due_up
-        }
-    }
   }
 
   match event {
@@ -331,10 +282,11 @@ spec fn starts_with(team: Team, lineup: Lineup) -> Bool {
 }
 
 spec fn is_possible(game: Game, event: Event) -> Bool {
+  involves_pitcher = event is :play(_, _) | :count(_) | :at_bat(_, some(_))
+  if involves_pitcher and fielders(game).needs_pitcher { return false }
   match event {
     :half_inning(half, _) => game.field is none and half == game.half
     :play(call, moves) => game.field is some(field)
-      and not (if game.half.batting == :away { game.home } else { game.away }).needs_pitcher
       and field.allows(outcome_of(game.turn.count, call), moves, call.is_ball_dead())
     :runners(moves) => game.field is some(field) and field.allows(none, moves, false)
     :substitution(side, leaving, entering) => game.team(side).allows_substitution(leaving, entering)
@@ -347,18 +299,30 @@ spec fn is_possible(game: Game, event: Event) -> Bool {
       and not (side != game.half.batting
         and entering == game.turn.charged(:strikeout, game.matchup()).batter)
     :count(count) => game.field is not none
-      and not (if game.half.batting == :away { game.home } else { game.away }).needs_pitcher
       and count.balls >= game.turn.count.balls
       and count.strikes >= game.turn.count.strikes
     :at_bat(batter, none) => game.field is not none and batter == game.matchup().batter
     :at_bat(batter, some(pitcher)) => game.field is not none
-      and not (if game.half.batting == :away { game.home } else { game.away }).needs_pitcher
       and game.matchup() == Matchup { batter, pitcher }
   }
 }
 
+spec fn fielders(game: Game) -> Team {
+  if game.half.batting == :away { game.home } else { game.away }
+}
+
 spec fn is_opponent(game: Game, side: Side, player: Player) -> Bool {
   if side == :away { game.home.is_playing(player) } else { game.away.is_playing(player) }
+}
+
+// Whatever the count and the runners, a turn can always go on, and can always be completed.
+// At most it waits for a pitching change, and one that keeps the same man is then accepted.
+spec fn keeps_play_going(game: Game, event: Event) -> Bool {
+  if fielders(game).needs_pitcher {
+    event == :pitching_change(game.half.batting.other(), fielders(game).pitcher)
+  } else {
+    game.field is not none and event is :play(call, []) and call is :ball | :strike | :foul | :out
+  }
 }
 
 spec fn is_right_credit(before: Game, event: Event, given: Credit?) -> Bool {
@@ -374,6 +338,12 @@ spec fn is_right_credit(before: Game, event: Event, given: Credit?) -> Bool {
         and appearance.outcome == outcome
         and appearance.charged == before.turn.charged(outcome, before.matchup())
     }
+}
+
+// Nobody is both the batter and the pitcher of one pitch or one result.
+spec fn nobody_faces_himself(credit: Credit) -> Bool {
+  not (credit.pitch is some(pitch) and pitch.batter == pitch.pitcher)
+    and not (credit.appearance?.charged is some(charged) and charged.batter == charged.pitcher)
 }
 
 // Until it's over, the turn remembers each batter and pitcher who leaves it, and the situation
@@ -436,6 +406,26 @@ spec fn is_right_half(before: Game, after: Game) -> Bool {
     and after.half.inning == before.half.inning + (if before.half.batting == :home { 1 } else { 0 })
 }
 
+// A team's order moves on only when it completes a turn, so an interrupted batter bats again.
+spec fn is_right_due_up(before: Game, given: Credit?, after: Game) -> Bool {
+  every side: Side {
+    after.team(side).due_up
+      == if side == before.half.batting and given?.appearance is not none {
+        (before.team(side).due_up + 1) % 9
+      } else {
+        before.team(side).due_up
+      }
+  }
+}
+
+spec fn are_right_teams(before: Game, event: Event, after: Game) -> Bool {
+  every side: Side {
+    is_right_lineup(side, before.team(side), event, after.team(side))
+      and remembers_replaced(side, before.team(side), event, after.team(side))
+      and after.team(side).needs_pitcher == needs_pitcher_after(side, before.team(side), event)
+  }
+}
+
 // A replacement takes over the role of the player who left, and no other role changes hands.
 spec fn is_right_lineup(side: Side, before: Team, event: Event, after: Team) -> Bool {
   pitcher = if event is :pitching_change(team, reliever) and team == side {
@@ -472,5 +462,13 @@ spec fn needs_pitcher_after(side: Side, before: Team, event: Event) -> Bool {
     :substitution(team, leaving, _) if team == side and leaving == before.pitcher => true
     :pitching_change(team, _) if team == side => false
     else => before.needs_pitcher
+  }
+}
+
+spec fn nobody_comes_back(before: Game, after: Game) -> Bool {
+  every side: Side, player: Player {
+    if before.team(side).has_replaced(player) and not before.team(side).is_playing(player) {
+      not after.team(side).is_playing(player)
+    }
   }
 }
