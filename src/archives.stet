@@ -53,7 +53,7 @@ pub fn Archive.add_file(edit self, contents: [u8]) fails BadLine {
   spec whole = replayed(old @game_ids, without_last_ending(contents).parts('\n'))
 
   // A file is accepted unless it has a bad line, or stops partway through a game.
-  claim succeeds == (whole.place is :between_games)
+  claim succeeds == (whole.stage is :between_games)
   claim if fails { identical(self, old self) }
 
   // Each credit of each of its games counts once, and nothing else counts.
@@ -72,7 +72,7 @@ pub fn Archive.add_file(edit self, contents: [u8]) fails BadLine {
 fn read_file(earlier_ids: Set<Text>, contents: [u8]) -> Pending {
   spec lines = without_last_ending(contents).parts('\n')
   spec whole = replayed(earlier_ids, lines)
-  claim succeeds == (whole.place is :between_games)
+  claim succeeds == (whole.stage is :between_games)
   claim if succeeds { holds_just(result, whole) }
   claim if succeeds {
     every credit in result.credits.added { credit.has_passed_start() }
@@ -83,7 +83,7 @@ fn read_file(earlier_ids: Set<Text>, contents: [u8]) -> Pending {
     spec so_far = replayed(earlier_ids, lines[..line_number])
 
     invariant 0 <= line_number <= lines.size and _rest.remaining() == lines[line_number..]
-    invariant is_at(stage, so_far.place)
+    invariant is_at(stage, so_far.stage)
     invariant holds_just(pending, so_far)
     invariant every credit in pending.credits.added { credit.has_passed_start() }
 
@@ -100,7 +100,7 @@ fn read_file(earlier_ids: Set<Text>, contents: [u8]) -> Pending {
         Impossible(reason) => :impossible(reason)
       }
 
-      prove replayed(earlier_ids, lines[..line_number]).place is :stopped
+      prove replayed(earlier_ids, lines[..line_number]).stage is :stopped
       proof stays_stopped(earlier_ids, lines, line_number)
       fail BadLine { line_number, problem }
     }
@@ -146,7 +146,7 @@ fn Pending.read_line(edit self, earlier_ids: Set<Text>, edit stage: Stage, line:
 
 // The rest of this file says what a file's lines amount to, for the claims. It takes the parser's
 // and the game's answers as they come.
-spec type Place =
+spec type ReplayStage =
   | between_games
   | named(id: Text)
   | has_away(id: Text, away: Lineup)
@@ -155,39 +155,39 @@ spec type Place =
 
 // `ended` has the IDs of the games that have reached their end lines, and `counted` every credit so
 // far.
-spec data Replay { place: Place, ended: List<Text>, counted: List<Credit> }
+spec data Replay { stage: ReplayStage, ended: List<Text>, counted: List<Credit> }
 
 spec fn replayed(earlier_ids: Set<Text>, lines: [[u8]]) -> Replay {
-  last = lines.last() else return Replay { place: :between_games, ended: [], counted: [] }
+  last = lines.last() else return Replay { stage: :between_games, ended: [], counted: [] }
   after_line(earlier_ids, replayed(earlier_ids, lines[..lines.size - 1]), last)
 }
 
 spec fn after_line(earlier_ids: Set<Text>, replay: Replay, line: [u8]) -> Replay {
-  stopped = Replay { ..replay, place: :stopped }
+  stopped = Replay { ..replay, stage: :stopped }
   parsed = try_parse(line) else return stopped
   entry = parsed.entry else return replay
-  match (replay.place, entry) {
+  match (replay.stage, entry) {
     (:between_games, :game(id)) if not earlier_ids.has(id) and not replay.ended.has(id) => Replay {
       ..replay,
-      place: :named(id),
+      stage: :named(id),
     }
     (:named(id), :lineup(:away, away)) if away.has_no_repeats() => Replay {
       ..replay,
-      place: :has_away(id, away),
+      stage: :has_away(id, away),
     }
     (:has_away(id, away), :lineup(:home, home)) if try_start(away, home) is some(game) => Replay {
       ..replay,
-      place: :playing(id, game),
+      stage: :playing(id, game),
     }
     (:playing(id, game), :event(event))
       if try_apply(game, event) is some((next, credit)) => Replay {
         ..replay,
-        place: :playing(id, next),
+        stage: :playing(id, next),
         counted: if credit is some(given) { replay.counted + [given] } else { replay.counted },
       }
     (:playing(id, _), :end) => Replay {
       ..replay,
-      place: :between_games,
+      stage: :between_games,
       ended: replay.ended + [id],
     }
     else => stopped
@@ -199,8 +199,8 @@ spec fn holds_just(pending: Pending, replay: Replay) -> Bool {
     and every id: Text { pending.game_ids.has(id) == replay.ended.has(id) }
 }
 
-spec fn is_at(stage: Stage, place: Place) -> Bool {
-  match (stage, place) {
+spec fn is_at(stage: Stage, expected: ReplayStage) -> Bool {
+  match (stage, expected) {
     (:between_games, :between_games) => true
     (:named(id), :named(other)) => id == other
     (:has_away(id, away), :has_away(other, lineup)) => id == other and away == lineup

@@ -114,10 +114,10 @@ fn Scorekeeper.note(edit self, what: Str) {
   pitcher = @pitchers[1 - @batting()]
   charged_batter = if what == "strikeout" { @owns_strikeout else batter } else { batter }
   charged_pitcher = if what == "walk" { @owns_walk else pitcher } else { pitcher }
-  place = "{@balls}-{@strikes} {@bases}"
+  situation = "{@balls}-{@strikes} {@bases}"
   names = ["batter {charged_batter}", "pitcher {charged_pitcher}"]
   for name in names {
-    @figures.increment("{name} {place} {what}")
+    @figures.increment("{name} {situation} {what}")
     for row in @rows_now() { @row_figures.increment("{name} within {row} {what}") }
     for row in @rows_passed { @row_figures.increment("{name} through {row} {what}") }
   }

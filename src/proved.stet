@@ -101,7 +101,7 @@ pub proof fn groups_add_up(breakdown: Breakdown, stat: Stat) {
 
 // The command doesn't call `grouped`, and its claims are proved only for the keys that some code
 // here passes. These are the keys that callers are likeliest to use.
-pub fn merged_situations_add_up(breakdown: Breakdown, stat: Stat) -> Bool {
+pub fn grouped_adds_up_for_usual_keys(breakdown: Breakdown, stat: Stat) -> Bool {
   claim result
 
   total = breakdown.total.count(stat)

@@ -18,10 +18,10 @@ pub type Breakdown {
   }
 
 fn Breakdown.record(edit self, situation: Situation, trail: Trail, stat: Stat) {
-  claim every place: Place, other: Stat {
-    @tally(place, other)
-      == (old self).tally(place, other)
-        + one_if(counts_in(place, situation, trail) and other == stat)
+  claim every scope: Scope, other: Stat {
+    @tally(scope, other)
+      == (old self).tally(scope, other)
+        + one_if(counts_in(scope, situation, trail) and other == stat)
   }
 
   @total.record(stat)
@@ -30,15 +30,15 @@ fn Breakdown.record(edit self, situation: Situation, trail: Trail, stat: Stat) {
 }
 
 fn Breakdown.merge(edit self, other: Breakdown) {
-  claim every place: Place, stat: Stat {
-    @tally(place, stat) == (old self).tally(place, stat) + other.tally(place, stat)
+  claim every scope: Scope, stat: Stat {
+    @tally(scope, stat) == (old self).tally(scope, stat) + other.tally(scope, stat)
   }
 
   for situation, line in other.by_situation {
-    invariant every place: Situation, stat: Stat {
-      @tally(:at(place), stat)
-        == (old self).tally(:at(place), stat)
-          + (if _rest.has(place) { 0 } else { other.tally(:at(place), stat) })
+    invariant every key: Situation, stat: Stat {
+      @tally(:at(key), stat)
+        == (old self).tally(:at(key), stat)
+          + (if _rest.has(key) { 0 } else { other.tally(:at(key), stat) })
     }
 
     invariant every row: Row, stat: Stat {
@@ -105,23 +105,23 @@ pub fn Breakdown.grouped<K: Key + Copy>(self, key: pure fn(Situation) -> K) -> M
     result.values().sum(line => line.count(stat)) == @total.count(stat)
   }
 
-  // Each group has the figures of the situations with its key, and of no others.
+  // Each key has the figures of its own situations, and of no others.
   claim every name: K, stat: Stat {
     (result.get(name)?.count(stat) else 0)
       == @by_situation.entry_list()
         .sum(entry => if key(entry.key) == name { entry.value.count(stat) } else { 0 })
   }
 
-  var groups = Map<K, Line>()
+  var by_key = Map<K, Line>()
   entries = @by_situation.entry_list()
   for done, entry in entries {
     invariant every stat: Stat {
-      groups.values().sum(line => line.count(stat))
+      by_key.values().sum(line => line.count(stat))
         == entries[..done].sum(each_entry => each_entry.value.count(stat))
     }
 
     invariant every name: K, stat: Stat {
-      (groups.get(name)?.count(stat) else 0)
+      (by_key.get(name)?.count(stat) else 0)
         == entries[..done].sum(earlier => if key(earlier.key) == name {
           earlier.value.count(stat)
         } else {
@@ -129,10 +129,10 @@ pub fn Breakdown.grouped<K: Key + Copy>(self, key: pure fn(Situation) -> K) -> M
         })
     }
 
-    groups.get_or_insert(key(entry.key), Line.empty()).merge(entry.value)
+    by_key.get_or_insert(key(entry.key), Line.empty()).merge(entry.value)
   }
 
-  groups
+  by_key
 }
 
 pub type Splits { breakdowns: Map<(Role, Player), Breakdown> = Map() }
@@ -146,11 +146,11 @@ pub fn Splits.breakdown(self, role: Role, player: Player) -> read Breakdown? {
 
 pub fn Splits.add(edit self, credit: Credit) {
   // The pitch and the result each count once for their batter and once for their pitcher, in each
-  // place where the credit belongs, and nothing else changes.
-  claim every role: Role, player: Player, place: Place, stat: Stat {
-    @tally(role, player, place, stat)
-      == (old self).tally(role, player, place, stat) + one_if(
-        counts_in(place, credit.situation, credit.trail())
+  // scope that the credit belongs to, and nothing else changes.
+  claim every role: Role, player: Player, scope: Scope, stat: Stat {
+    @tally(role, player, scope, stat)
+      == (old self).tally(role, player, scope, stat) + one_if(
+        counts_in(scope, credit.situation, credit.trail())
           and is_credited(credit, role, player, stat)
       )
   }
@@ -173,16 +173,16 @@ pub fn Splits.add_all(edit self, credits: [Credit]) {
 }
 
 fn Splits.merge(edit self, other: Splits) {
-  claim every role: Role, player: Player, place: Place, stat: Stat {
-    @tally(role, player, place, stat)
-      == (old self).tally(role, player, place, stat) + other.tally(role, player, place, stat)
+  claim every role: Role, player: Player, scope: Scope, stat: Stat {
+    @tally(role, player, scope, stat)
+      == (old self).tally(role, player, scope, stat) + other.tally(role, player, scope, stat)
   }
 
   for key, breakdown in other.breakdowns {
-    invariant every role: Role, player: Player, place: Place, stat: Stat {
-      @tally(role, player, place, stat)
-        == (old self).tally(role, player, place, stat)
-          + (if _rest.has((role, player)) { 0 } else { other.tally(role, player, place, stat) })
+    invariant every role: Role, player: Player, scope: Scope, stat: Stat {
+      @tally(role, player, scope, stat)
+        == (old self).tally(role, player, scope, stat)
+          + (if _rest.has((role, player)) { 0 } else { other.tally(role, player, scope, stat) })
     }
 
     @breakdowns.get_or_insert(key, Breakdown {}).merge(breakdown)
@@ -190,10 +190,10 @@ fn Splits.merge(edit self, other: Splits) {
 }
 
 fn Splits.record(edit self, matchup: Matchup, situation: Situation, trail: Trail, stat: Stat) {
-  claim every role: Role, player: Player, place: Place, other: Stat {
-    @tally(role, player, place, other)
-      == (old self).tally(role, player, place, other) + one_if(
-        plays(matchup, role, player) and counts_in(place, situation, trail) and other == stat
+  claim every role: Role, player: Player, scope: Scope, other: Stat {
+    @tally(role, player, scope, other)
+      == (old self).tally(role, player, scope, other) + one_if(
+        plays(matchup, role, player) and counts_in(scope, situation, trail) and other == stat
       )
   }
 
@@ -210,9 +210,9 @@ internal type Batch {
   summed: Splits = Splits(),
   pub readonly added: ProofOnly<List<Credit>> = proof_only([]),
 }
-  claim every role: Role, player: Player, place: Place, stat: Stat {
-    @summed.tally(role, player, place, stat) + tally_of(@listed, role, player, place, stat)
-      == tally_of(@added, role, player, place, stat)
+  claim every role: Role, player: Player, scope: Scope, stat: Stat {
+    @summed.tally(role, player, scope, stat) + tally_of(@listed, role, player, scope, stat)
+      == tally_of(@added, role, player, scope, stat)
   }
 
 const longest_list = 50_000
@@ -237,13 +237,13 @@ spec fn one_if(condition: Bool) -> Int {
   if condition { 1 } else { 0 }
 }
 
-// Each place where a caller can read a line of a breakdown.
-pub spec type Place = total | at(Situation) | within(Row) | through(Row)
+// What a line of a breakdown covers. There is one for each line that a caller can read.
+pub spec type Scope = total | at(Situation) | within(Row) | through(Row)
 
 // Says where a pitch or a result belongs, given its situation and all that its turn had passed
 // through.
-spec fn counts_in(place: Place, situation: Situation, trail: Trail) -> Bool {
-  match place {
+spec fn counts_in(scope: Scope, situation: Situation, trail: Trail) -> Bool {
+  match scope {
     :total => true
     :at(own) => own == situation
     :within(row) => row.has(situation)
@@ -251,8 +251,8 @@ spec fn counts_in(place: Place, situation: Situation, trail: Trail) -> Bool {
   }
 }
 
-spec fn Breakdown.tally(self, place: Place, stat: Stat) -> Int {
-  match place {
+spec fn Breakdown.tally(self, scope: Scope, stat: Stat) -> Int {
+  match scope {
     :total => @total.count(stat)
     :at(situation) => @by_situation.get(situation)?.count(stat) else 0
     :within(row) => tally_within(@by_situation.entry_list(), row, stat)
@@ -268,9 +268,9 @@ spec fn tally_through(entries: [MapEntry<Trail, Line>], row: Row, stat: Stat) ->
   entries.sum(entry => if entry.key.meets(row) { entry.value.count(stat) } else { 0 })
 }
 
-spec fn Splits.tally(self, role: Role, player: Player, place: Place, stat: Stat) -> Int {
+spec fn Splits.tally(self, role: Role, player: Player, scope: Scope, stat: Stat) -> Int {
   breakdown = @breakdown(role, player) else return 0
-  breakdown.tally(place, stat)
+  breakdown.tally(scope, stat)
 }
 
 // For every player, the row through 0-0 has the same figures as his total.
@@ -282,15 +282,15 @@ pub spec fn Splits.has_all_through_start(self) -> Bool {
 
 // These splits are the earlier ones with each of the credits counted once, and nothing else.
 pub spec fn Splits.is_sum_of(self, earlier: Splits, credits: [Credit]) -> Bool {
-  every role: Role, player: Player, place: Place, stat: Stat {
-    @tally(role, player, place, stat)
-      == earlier.tally(role, player, place, stat) + tally_of(credits, role, player, place, stat)
+  every role: Role, player: Player, scope: Scope, stat: Stat {
+    @tally(role, player, scope, stat)
+      == earlier.tally(role, player, scope, stat) + tally_of(credits, role, player, scope, stat)
   }
 }
 
-spec fn tally_of(credits: [Credit], role: Role, player: Player, place: Place, stat: Stat) -> Int {
+spec fn tally_of(credits: [Credit], role: Role, player: Player, scope: Scope, stat: Stat) -> Int {
   credits.count(
-    credit => counts_in(place, credit.situation, credit.trail())
+    credit => counts_in(scope, credit.situation, credit.trail())
       and is_credited(credit, role, player, stat)
   )
 }

@@ -34,15 +34,15 @@ test "a turn's credits can be added in reverse" {
     == ["0: 1 P", "1: 2 P", "2: 1 P, 1 PA, 1 H"]
 }
 
-test "a group holds just the situations with its key" (pitches: List<Situation>) {
+test "grouped gives each key just its own situations" (pitches: List<Situation>) {
   var breakdown = Breakdown {}
   for situation in pitches {
     breakdown.record(situation, Trail.empty().plus(situation), :pitch)
   }
 
-  groups = breakdown.grouped(situation => situation.count)
-  expect Set.of(groups.keys()) == Set.of(pitches.map(situation => situation.count))
-  for count, line in groups {
+  by_count = breakdown.grouped(situation => situation.count)
+  expect Set.of(by_count.keys()) == Set.of(pitches.map(situation => situation.count))
+  for count, line in by_count {
     expect line.count(:pitch) == pitches.count(situation => situation.count == count)
   }
 }

@@ -4,7 +4,7 @@ part of archives
 // The lines after a bad one change nothing.
 proof fn stays_stopped(earlier_ids: Set<Text>, lines: [[u8]], done: Int) {
   require 0 <= done <= lines.size
-  require replayed(earlier_ids, lines[..done]).place is :stopped
+  require replayed(earlier_ids, lines[..done]).stage is :stopped
   decreases lines.size
   claim identical(replayed(earlier_ids, lines), replayed(earlier_ids, lines[..done]))
 

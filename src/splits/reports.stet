@@ -42,9 +42,9 @@ table heading(grouping: Grouping) -> Str {
 // "3-2 1.3" is a full count with runners on first and third.
 fn label(row: Row) -> Text {
   claim result == match row {
-    :situation(situation) => name_of_count(situation.count) + " " + name_of(situation.bases)
+    :situation(situation) => name_of_count(situation.count) + " " + name_of_bases(situation.bases)
     :count(count) => name_of_count(count)
-    :bases(bases) => name_of(bases)
+    :bases(bases) => name_of_bases(bases)
     :group(group) => group.title
   }
 
@@ -67,7 +67,7 @@ spec fn name_of_count(count: Count) -> Str {
   digits[count.balls] + "-" + digits[count.strikes]
 }
 
-spec fn name_of(bases: Bases) -> Str {
+spec fn name_of_bases(bases: Bases) -> Str {
   match (bases.first, bases.second, bases.third) {
     (false, false, false) => "..."
     (true, false, false) => "1.."
