@@ -1,14 +1,19 @@
 #!/bin/sh
-# Runs the built program, $PROGRAM, on a season's worth of games.
+# Runs the built program, $PROGRAM, on inputs too large for the other tests: a season, written in
+# several ways, and two huge turns. It also tries two failures: a bad line at the season's end, and
+# output that can't be written.
 set -eu
 
 scratch=$(mktemp -d)
 trap 'rm -rf "$scratch"' EXIT
 cd "$scratch"
 
-# In each half-inning, three batters strike out on three pitches each.
-awk 'BEGIN {
-  for (game = 1; game <= 2430; game++) {
+# In each half-inning, three batters strike out on three pitches each. So a game has its three
+# opening lines, 18 half-innings of a heading and nine strikes, and its end line.
+games=2430
+game_lines=$((3 + 18 * 10 + 1))
+awk -v games="$games" 'BEGIN {
+  for (game = 1; game <= games; game++) {
     print "game " game
     print "away a1 a2 a3 a4 a5 a6 a7 a8 a9 pitcher ap"
     print "home h1 h2 h3 h4 h5 h6 h7 h8 h9 pitcher hp"
@@ -28,8 +33,8 @@ Bases  Pitches     PA     AB  H  2B  3B  HR  BB  HBP     SO   AVG   OBP   SLG
 Total   196830  65610  65610  0   0   0   0   0    0  65610  .000  .000  .000
 END
 
-# The figures are the same when each game, of 184 lines, is in a file of its own.
-split -a 3 -l 184 season game-
+# The figures are the same when each game is in a file of its own.
+split -a 3 -l "$game_lines" season game-
 "$PROGRAM" hp game-* --by bases | diff out -
 
 # So are the rows that its turns passed through.
@@ -76,26 +81,29 @@ awk '/^(top|bottom)/ { team = /^top/ ? "a" : "h"; other = /^top/ ? "h" : "a" }
 "$PROGRAM" hp named --through | diff out -
 
 # However many players leave a turn, the one who keeps its strikeout can't pitch in it.
+pairs=400000
 {
   head -n 4 season
-  awk 'BEGIN {
+  awk -v pairs="$pairs" 'BEGIN {
     print "sub away a1 b0"
-    for (n = 1; n <= 400000; n++) print "sub away b" n - 1 " b" n "\npitcher home b" n - 1
+    for (n = 1; n <= pairs; n++) print "sub away b" n - 1 " b" n "\npitcher home b" n - 1
   }'
-  printf '%s\n' 'count 0-2' 'sub away b400000 last' 'pitcher home b400000' end
+  printf '%s\n' 'count 0-2' "sub away b$pairs last" "pitcher home b$pairs" end
 } > changes
 code=0
 "$PROGRAM" hp changes > out 2> err || code=$?
 test "$code" = 1
-echo "splits: changes:800008: a player can't face himself" | diff - err
+# After four opening lines, one sub and the pairs of changes, the third line is the bad one.
+bad_line=$((4 + 1 + 2 * pairs + 3))
+echo "splits: changes:$bad_line: a player can't face himself" | diff - err
 
-# A fourth out in the last game is refused, and nothing is printed.
+# A fourth out on the season's last line is refused, and nothing is printed.
 sed '$s/end/out/' season > damaged
 code=0
 "$PROGRAM" hp damaged > out 2> err || code=$?
 test "$code" = 1
 test ! -s out
-echo "splits: damaged:447120: no half-inning is under way" | diff - err
+echo "splits: damaged:$((games * game_lines)): no half-inning is under way" | diff - err
 
 # Output that can't be written is reported.
 code=0
