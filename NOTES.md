@@ -20,10 +20,11 @@ None.
 
 ### Turns
 - An intentional walk is a walk, so a departed pitcher can be charged with it. A hit batter isn't one.
+- A `count` line doesn't affect a player who left before it.
 - A third out on ball four doesn't undo the walk, since that turn was completed.
 - If a batter is replaced and a runner then makes the third out, the substitute leads off next inning, and the first batter can't be charged any more.
 - With `--through`, an unfinished turn's pitches stay in the rows that it passed through.
-- A game may end partway through a turn. That turn's pitches count, and it records no plate appearance.
+- If a game ends partway through a turn, its pitches count, and it records no plate appearance.
 
 ### Lineups
 - A batting order has nine different players. Batting out of order can't be written.

@@ -57,6 +57,6 @@ END
 sed -n '/^```stet$/,/^```$/p' "$library/README.md" | sed '/^```/d' > src/main.stet
 stet run > "$scratch/out"
 diff - "$scratch/out" <<'END'
-0-0: 0 for 0
-1-0: 1 for 1
+hits at 0-1: 0
+hits after 0-1: 1
 END
