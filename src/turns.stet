@@ -26,6 +26,7 @@ fn pitcher_keeps_walk(count: Count) -> Bool {
   count.balls >= 2 and count.balls > count.strikes
 }
 
+// A keeper is the departed player who would be charged if the turn ended that way.
 fn strikeout_keeper(batters: [Departure]) -> Player? {
   batters.first_where(left => batter_keeps_strikeout(left.count))?.player
 }
