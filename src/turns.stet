@@ -58,9 +58,15 @@ pub fn Turn.charged(self, outcome: Outcome, finishers: Matchup) -> Matchup {
   claim result.pitcher == finishers.pitcher
     or @departed_pitchers.any(left => left.player == result.pitcher)
 
-  batter = if outcome == :strikeout { strikeout_keeper(@departed_batters) } else { none }
-  pitcher = if outcome == :walk { walk_keeper(@departed_pitchers) } else { none }
-  Matchup { batter: batter else finishers.batter, pitcher: pitcher else finishers.pitcher }
+  if outcome == :strikeout and strikeout_keeper(@departed_batters) is some(batter) {
+    return Matchup { ..finishers, batter }
+  }
+
+  if outcome == :walk and walk_keeper(@departed_pitchers) is some(pitcher) {
+    return Matchup { ..finishers, pitcher }
+  }
+
+  finishers
 }
 
 // A cache of a turn's two keepers, since a game needs them at every change, and a turn may have any
